@@ -1,0 +1,51 @@
+// One mug, the ways that it can move, and what it does to a mug that's in its way.
+import ./hex { Cell, Direction, Spin }
+
+// A mug takes up two cells: its body's, and the next one in the direction that its handle faces.
+pub data Mug { body: Cell, facing: Direction }
+
+pub type Motion = still | turn(Spin) | slide(Direction)
+
+pub fn Mug.handle(self) -> Cell { @body.step(@facing) }
+
+pub fn Mug.covers(self, cell: Cell) -> Bool { cell == @body or cell == @handle() }
+
+pub fn Mug.overlaps(self, other: Mug) -> Bool { @covers(other.body) or @covers(other.handle()) }
+
+pub fn Mug.after(self, motion: Motion) -> Mug {
+  match motion {
+    :still => self
+    :turn(spin) => Mug { body: @body, facing: @facing.turned(spin) }
+    :slide(direction) => Mug { body: @body.step(direction), facing: @facing }
+  }
+}
+
+// How `other` has to move when this mug makes this motion.
+pub fn Mug.push(self, motion: Motion, other: Mug) -> Motion {
+  // A mug is pushed exactly when it's in the way.
+  claim if motion != :still and not @overlaps(other) {
+    (result != :still) == @after(motion).overlaps(other)
+  }
+
+  match motion {
+    :still => :still
+    :turn(spin) => @sweep(spin, other)
+    :slide(_) => if @after(motion).overlaps(other) { motion } else { :still }
+  }
+}
+
+fn Mug.sweep(self, spin: Spin, other: Mug) -> Motion {
+  // A body is shoved along the line that the handle travels.
+  claim if result is :slide(direction) { @handle().step(direction) == other.body }
+
+  // Only a handle that's met is turned.
+  claim (result is :turn(_)) == (@after(:turn(spin)).handle() == other.handle())
+
+  facing = @facing.turned(spin)
+  reached = @body.step(facing)
+  if reached == other.body { return :slide(facing.turned(spin)) }
+  if reached != other.handle() { return :still }
+
+  // Handles mesh like gears, unless they lie side by side. Then one is swept ahead of the other.
+  :turn(if other.facing == @facing { spin } else { spin.opposite() })
+}

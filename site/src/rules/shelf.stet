@@ -1,0 +1,52 @@
+// A kiln shelf and the mugs on it.
+import ./hex { Cell, Direction }
+import ./mug { Mug }
+
+// A mug is known by its place in `mugs`, which never changes.
+pub type Shelf { pub readonly cells: List<Cell>, pub readonly mugs: List<Mug> }
+  // Every body and every handle is on the shelf.
+  claim every mug in @mugs { @cells.has(mug.body) and @cells.has(mug.handle()) }
+  // No two bodies or handles are ever in the same cell.
+  claim every i, a in @mugs {
+    every j, b in @mugs { i == j or not a.overlaps(b) }
+  }
+
+pub fn Shelf.new(take cells: List<Cell>) -> Shelf { Shelf { cells, mugs: [] } }
+
+pub fn Shelf.holds(self, mug: Mug) -> Bool { @cells.has(mug.body) and @cells.has(mug.handle()) }
+
+pub fn Shelf.has_room_for(self, mug: Mug) -> Bool {
+  @holds(mug) and not @mugs.any(other => other.overlaps(mug))
+}
+
+// Returns false, and changes nothing, if the mug doesn't fit there.
+pub fn Shelf.add(edit self, mug: Mug) -> Bool {
+  claim result == (old self).has_room_for(mug)
+  claim @cells == old @cells
+  claim @mugs == if result { old @mugs + [mug] } else { old @mugs }
+
+  if not @has_room_for(mug) { return false }
+  @mugs.push(mug)
+  true
+}
+
+pub fn Shelf.free_cells(self) -> List<Cell> {
+  @cells.filter(cell => not @mugs.any(mug => mug.covers(cell)))
+}
+
+// Finds a way to stand one more mug on the shelf.
+pub fn Shelf.find_room(self) -> Mug? {
+  claim if result is some(mug) { @has_room_for(mug) }
+  claim if result is none {
+    every mug: Mug { not @has_room_for(mug) }
+  }
+
+  free = @free_cells()
+  for body in free {
+    for facing in Direction.all {
+      if free.has(body.step(facing)) { return Mug { body, facing } }
+    }
+  }
+
+  none
+}
