@@ -30,7 +30,7 @@ pub fn Mug.push(self, motion: Motion, other: Mug) -> Motion {
   match motion {
     :still => :still
     :turn(spin) => @sweep(spin, other)
-    :slide(_) => if @after(motion).overlaps(other) { motion } else { :still }
+    :slide(direction) => @bump(direction, other)
   }
 }
 
@@ -48,4 +48,20 @@ fn Mug.sweep(self, spin: Spin, other: Mug) -> Motion {
 
   // Handles mesh like gears, unless they lie side by side. Then one is swept ahead of the other.
   :turn(if other.facing == @facing { spin } else { spin.opposite() })
+}
+
+fn Mug.bump(self, direction: Direction, other: Mug) -> Motion {
+  // A line of bodies slides as one.
+  claim if @after(:slide(direction)).covers(other.body) { result == :slide(direction) }
+
+  moved = @after(:slide(direction))
+  if moved.covers(other.body) { return :slide(direction) }
+  if not moved.covers(other.handle()) { return :still }
+
+  // A handle swings away from the blow. One that's hit end on has no side to swing to.
+  match (Int(direction) - Int(other.facing)).floor_mod(6) {
+    1 | 2 => :turn(:clockwise)
+    4 | 5 => :turn(:counterclockwise)
+    else => :slide(direction)
+  }
 }

@@ -39,6 +39,9 @@ pub fn read(picture: Str) -> Shelf? {
   shelf
 }
 
+// For a picture that's written in the source.
+pub fn shelf_of(picture: Str) -> Shelf { read(picture) else panic("the mugs don't fit") }
+
 // The shelf's cells have to be in reading order, as `read` leaves them.
 pub fn write(shelf: Shelf) -> Text {
   var picture = "", pen = Cell { column: 0, row: 0 }

@@ -1,6 +1,7 @@
 // A kiln shelf and the mugs on it.
+import ./chain { Jam, Twist }
 import ./hex { Cell, Direction }
-import ./mug { Mug }
+import ./mug { Motion, Mug }
 
 // A mug is known by its place in `mugs`, which never changes.
 pub type Shelf { pub readonly cells: List<Cell>, pub readonly mugs: List<Mug> }
@@ -49,4 +50,36 @@ pub fn Shelf.find_room(self) -> Mug? {
   }
 
   none
+}
+
+// Whether two mugs would share a cell after these motions.
+pub spec fn Shelf.collide(self, motions: [Motion], i: Int, j: Int) -> Bool {
+  @mugs[i].after(motions[i]).overlaps(@mugs[j].after(motions[j]))
+}
+
+// Whether the mugs would all be on the shelf, and clear of each other, after these motions.
+pub spec fn Shelf.allows(self, motions: [Motion]) -> Bool {
+  every i in 0..@mugs.size {
+    @holds(@mugs[i].after(motions[i]))
+      and every j in 0..@mugs.size { i == j or not @collide(motions, i, j) }
+  }
+}
+
+// Makes the whole twist, or else returns its jam.
+pub fn Shelf.twist(edit self, twist: Twist) -> Jam? {
+  require 0 <= twist.mug < @mugs.size
+  spec outcome = chain.follow(old self, twist)
+  claim result == outcome.jam
+  claim if result is not none { identical(self, old self) }
+  claim @cells == old @cells and @mugs.size == old @mugs.size
+  claim if result is none {
+    every i, mug in old @mugs { @mugs[i] == mug.after(outcome.motions[i]) }
+  }
+
+  followed = chain.follow(self, twist)
+  if followed.jam is none {
+    @mugs = List.filled_by(@mugs.size, i => @mugs[i].after(followed.motions[i]))
+  }
+
+  followed.jam
 }

@@ -1,6 +1,4 @@
-import ./picture
-
-fn shelf_of(text: Str) -> Shelf { picture.read(text) else panic("the mugs don't fit") }
+import ./picture { shelf_of }
 
 test "a picture reads back as it was written" {
   text = " → +\n. ↘ .\n . +"

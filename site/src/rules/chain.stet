@@ -1,0 +1,156 @@
+// Follows a twist from mug to mug, to find how each would move and whether the shelf jams.
+import ./hex { Spin }
+import ./mug { Motion }
+import ./shelf { Shelf }
+
+pub data Twist { mug: Int, spin: Spin }
+
+pub type Cause = off_shelf | two_ways | same_cell
+
+// `mug` is the one that caused the jam.
+pub data Jam { mug: Int, cause: Cause }
+
+// There's a motion for each mug on the shelf. After a jam, they show how far the push had spread.
+pub data Chain { motions: List<Motion>, jam: Jam? }
+
+pub fn follow(shelf: Shelf, twist: Twist) -> Chain {
+  require 0 <= twist.mug < shelf.mugs.size
+  claim result.motions.size == shelf.mugs.size
+  claim result.motions[twist.mug] == :turn(twist.spin)
+  claim are_all_pushed(shelf, result.motions, twist.mug)
+  claim if result.jam is some(jam) { is_to_blame(shelf, result.motions, jam) }
+  claim if result.jam is none { shelf.allows(result.motions) }
+  claim if result.jam is none {
+    every i in 0..shelf.mugs.size { is_obeyed(shelf, result.motions, i) }
+  }
+
+  count = shelf.mugs.size
+  var motions = List.filled(count, Motion.still), is_done = List.filled(count, false)
+  motions[twist.mug] = :turn(twist.spin)
+  loop {
+    invariant motions.size == count and is_done.size == count
+    invariant motions[twist.mug] == :turn(twist.spin) and are_all_pushed(shelf, motions, twist.mug)
+    invariant every i in 0..count {
+      if is_done[i] {
+        motions[i] != :still
+          and shelf.holds(shelf.mugs[i].after(motions[i]))
+          and is_obeyed(shelf, motions, i)
+      }
+    }
+
+    pusher = next_pusher(motions, is_done) else break
+    if pass_on(shelf, pusher, edit motions) is some(jam) { return Chain { motions, jam } }
+    is_done[pusher] = true
+  }
+
+  if find_collision(shelf, motions) is some(jam) { return Chain { motions, jam } }
+  Chain { motions, jam: none }
+}
+
+fn next_pusher(motions: [Motion], is_done: [Bool]) -> Int? {
+  for i, motion in motions {
+    if motion != :still and not is_done[i] { return i }
+  }
+
+  none
+}
+
+// Sets moving each mug that's in the pusher's way.
+fn pass_on(shelf: Shelf, pusher: Int, edit motions: List<Motion>) -> Jam? {
+  proved require motions.size == shelf.mugs.size and 0 <= pusher < motions.size
+  proved require motions[pusher] != :still
+  claim only_adds_pushes(shelf, pusher, old motions, motions)
+  claim if result is some(jam) { is_to_blame(shelf, motions, jam) }
+  claim if result is none {
+    shelf.holds(shelf.mugs[pusher].after(motions[pusher])) and is_obeyed(shelf, motions, pusher)
+  }
+
+  mug = shelf.mugs[pusher]
+  motion = motions[pusher]
+  if not shelf.holds(mug.after(motion)) { return Jam { mug: pusher, cause: :off_shelf } }
+
+  for i, other in shelf.mugs {
+    invariant only_adds_pushes(shelf, pusher, old motions, motions)
+    invariant every j in 0..i { j == pusher or obeys(shelf, motions, pusher, j) }
+
+    if i == pusher { continue }
+    push = mug.push(motion, other)
+    if push == :still { continue }
+    if motions[i] != :still and motions[i] != push { return Jam { mug: i, cause: :two_ways } }
+    motions[i] = push
+  }
+
+  none
+}
+
+// Every mug that was in the way is now moving, but two that move can still head for one cell.
+fn find_collision(shelf: Shelf, motions: [Motion]) -> Jam? {
+  proved require motions.size == shelf.mugs.size
+  claim if result is some(jam) { is_to_blame(shelf, motions, jam) }
+  claim if result is none {
+    every i in 0..motions.size {
+      every j in 0..i {
+        motions[i] == :still or motions[j] == :still or not shelf.collide(motions, i, j)
+      }
+    }
+  }
+
+  for i, mug in shelf.mugs {
+    if motions[i] == :still { continue }
+    for j in 0..i {
+      if motions[j] != :still and mug.after(motions[i]).overlaps(shelf.mugs[j].after(motions[j])) {
+        return Jam { mug: i, cause: :same_cell }
+      }
+    }
+  }
+
+  none
+}
+
+// What follows is the vocabulary of the claims above.
+
+spec fn push_on(shelf: Shelf, motions: [Motion], pusher: Int, mug: Int) -> Motion {
+  shelf.mugs[pusher].push(motions[pusher], shelf.mugs[mug])
+}
+
+// The mug is out of the pusher's way, or else moves as it's pushed.
+spec fn obeys(shelf: Shelf, motions: [Motion], pusher: Int, mug: Int) -> Bool {
+  push = push_on(shelf, motions, pusher, mug)
+  if push != :still { return push == motions[mug] }
+  not shelf.mugs[pusher].after(motions[pusher]).overlaps(shelf.mugs[mug])
+}
+
+// Every mug that's in the pusher's way moves as it's pushed.
+spec fn is_obeyed(shelf: Shelf, motions: [Motion], pusher: Int) -> Bool {
+  every mug in 0..motions.size { mug == pusher or obeys(shelf, motions, pusher, mug) }
+}
+
+// Apart from the twisted mug, each one that moves was pushed that way by another.
+spec fn are_all_pushed(shelf: Shelf, motions: [Motion], twisted: Int) -> Bool {
+  every mug in 0..motions.size {
+    mug == twisted or motions[mug] == :still or any pusher in 0..motions.size {
+      pusher != mug and push_on(shelf, motions, pusher, mug) == motions[mug]
+    }
+  }
+}
+
+spec fn only_adds_pushes(shelf: Shelf, pusher: Int, before: [Motion], after: [Motion]) -> Bool {
+  after.size == before.size and every mug in 0..before.size {
+    after[mug] == before[mug]
+      or (before[mug] == :still and after[mug] == push_on(shelf, before, pusher, mug))
+  }
+}
+
+// The jam's mug really would leave the shelf, move in two ways or end up on top of another.
+spec fn is_to_blame(shelf: Shelf, motions: [Motion], jam: Jam) -> Bool {
+  0 <= jam.mug < motions.size and motions[jam.mug] != :still and match jam.cause {
+    :off_shelf => not shelf.holds(shelf.mugs[jam.mug].after(motions[jam.mug]))
+    :two_ways => any i in 0..motions.size {
+      push = push_on(shelf, motions, i, jam.mug)
+      i != jam.mug and push != :still and push != motions[jam.mug]
+    }
+    :same_cell => any i in 0..motions.size {
+      i != jam.mug and motions[i] != :still and shelf.collide(motions, jam.mug, i)
+    }
+  }
+}
