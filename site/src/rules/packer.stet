@@ -1,0 +1,24 @@
+// Packs shelves at random.
+import random { Rng }
+import ./hex { Cell, Direction }
+import ./mug { Mug }
+import ./shelf { Shelf }
+
+// The cells of a shelf whose rows have these lengths, and are centered on each other.
+pub fn outline(lengths: [Int]) -> List<Cell> {
+  widest = lengths.max() else 0
+  var cells = List<Cell>()
+  for row, length in lengths {
+    for i in 0..length { cells.push(Cell { column: widest - length + 2 * i, row }) }
+  }
+
+  cells
+}
+
+// Adds mugs until there's no room for another.
+pub fn fill(edit shelf: Shelf, edit rng: Rng) {
+  var places =
+    shelf.free_cells().flat_map(body => Direction.all.map(facing => Mug { body, facing }))
+  rng.shuffle(edit places)
+  for mug in places { _ = shelf.add(mug) }
+}
