@@ -1,0 +1,248 @@
+// The shelves to play, from the easiest to the hardest. picture.stet explains the drawings.
+import ./picture { shelf_of }
+import ./shelf { Shelf }
+
+// `par` is the fewest twists that make room. Stars are saved under `id`, so it must never change.
+pub data Level { key id: Text, name: Text, note: Text, par: Int, shelf: Shelf }
+
+// Returns the level that comes after this one, if it's in the list and isn't the last.
+pub fn after(id: Str) -> Level? {
+  position = try all.find_where(level => level.id == id)
+  all.get(position + 1)
+}
+
+pub const all: List<Level> = [
+  Level {
+    id: "1",
+    name: "First Firing",
+    note: "Two free cells side by side are room for a mug. Swing one handle out of the way.",
+    par: 1,
+    shelf: shelf_of("""
+       + → +
+      ↗ . + ←
+       + ← .
+      """),
+  },
+  Level {
+    id: "2",
+    name: "Gears",
+    note: "A handle turns any handle that it meets.",
+    par: 1,
+    shelf: shelf_of("""
+       . + ↘
+      + ↗ + +
+       ↖ ↗ .
+      """),
+  },
+  Level {
+    id: "3",
+    name: "Elbow Room",
+    note: "A handle shoves any mug that it meets, one cell along.",
+    par: 1,
+    shelf: shelf_of("""
+       ↙ + ←
+      + → + .
+       . → +
+      """),
+  },
+  Level {
+    id: "4",
+    name: "Two Steps",
+    note: "Nothing can go over the edge, so one twist often has to clear the way for another.",
+    par: 2,
+    shelf: shelf_of("""
+       . + +
+      + ↗ ↙ ↖
+       ↖ + +
+        . ↗
+      """),
+  },
+  Level {
+    id: "5",
+    name: "The Queue",
+    note: "A mug that's shoved will shove the next one in line.",
+    par: 2,
+    shelf: shelf_of("""
+       . + + ←
+      + ↗ + ← .
+       ↖ . + ←
+      """),
+  },
+  Level {
+    id: "6",
+    name: "Knock-on",
+    note: "A sliding mug turns any handle that it meets from the side.",
+    par: 2,
+    shelf: shelf_of("""
+        + + ←
+       ↗ + ← ↘
+      . ↙ + ↙ +
+       + ↗ + .
+      """),
+  },
+  Level {
+    id: "7",
+    name: "Elevenses",
+    note: "A twist that jams costs nothing, so try things.",
+    par: 2,
+    shelf: shelf_of("""
+        . → +
+       ↘ → + ↘
+      . + + + +
+       + ↗ ↗ ↙
+        ↖ . +
+      """),
+  },
+  Level {
+    id: "8",
+    name: "Short Order",
+    note: "Watch the gaps, and not the mugs. Where can each one go?",
+    par: 3,
+    shelf: shelf_of("""
+        + + .
+       ↗ ↘ ↖ +
+      . ↙ + ↘ ↖
+       + + ← +
+      """),
+  },
+  Level {
+    id: "9",
+    name: "Honeycomb",
+    note: "There are three gaps, and you only need two of them.",
+    par: 3,
+    shelf: shelf_of("""
+        + → +
+       + ↖ + ←
+      . ↖ + + .
+       ↘ ↗ ↙ ↖
+        + + .
+      """),
+  },
+  Level {
+    id: "10",
+    name: "Lozenge",
+    note: "A shove can't always be twisted back, but Undo is free.",
+    par: 3,
+    shelf: shelf_of("""
+         + .
+        + ↖ ↘
+       ↗ ↘ . +
+      + + + + +
+       ↖ ↖ ↗ ↗
+        + + .
+         ↖ ↖
+      """),
+  },
+  Level {
+    id: "11",
+    name: "Market Day",
+    note: "One twist can send a gap a long way.",
+    par: 3,
+    shelf: shelf_of("""
+       . + + ↙
+      + ↗ ↗ + +
+       ↖ + ← ↗
+      ↘ ↘ + + ←
+       + + ↖ .
+      """),
+  },
+  Level {
+    id: "12",
+    name: "Clockwork",
+    note: "Look for handles that are lined up like gears.",
+    par: 4,
+    shelf: shelf_of("""
+        + ↘ + .
+       + ↖ + ↖ +
+      ↗ + ← + + ↖
+       + + ← ↖ ↖
+        ↖ . → +
+      """),
+  },
+  Level {
+    id: "13",
+    name: "Pyrometric Cone",
+    note: "The corners are tight, and the gaps are far apart.",
+    par: 4,
+    shelf: shelf_of("""
+            ↙
+           + +
+          ↙ ↗ +
+         + ↙ ↗ ↘
+        + + + ← +
+       ↗ → + + ↙ +
+      + ← . ↗ + ↗ .
+      """),
+  },
+  Level {
+    id: "14",
+    name: "Tall Order",
+    note: "Work backward. Which twist could be the last?",
+    par: 4,
+    shelf: shelf_of("""
+         + + ↙
+        ↗ ↗ + .
+       . ↙ → + +
+      ↘ + + ↘ ↗ +
+       + ↙ ↖ + ↗
+        + + ← +
+         + ← ↗
+      """),
+  },
+  Level {
+    id: "15",
+    name: "Hourglass",
+    note: "Everything has to get through the middle.",
+    par: 5,
+    shelf: shelf_of("""
+      . + + ← + ↙
+       ↗ + ← ↗ +
+        + + ← +
+       ↘ ↖ + ↗ ↘
+      . + ↗ + ← +
+      """),
+  },
+  Level {
+    id: "16",
+    name: "Wedding Set",
+    note: "The couple asked for thirteen, and then remembered an aunt.",
+    par: 5,
+    shelf: shelf_of("""
+        + . + ↘ .
+       + ↖ ↗ ↘ + +
+      ↘ ↖ + ↘ + ↙ ↖
+       + + ↖ + + +
+        . ↖ → + ↗
+      """),
+  },
+  Level {
+    id: "17",
+    name: "Full House",
+    note: "This is the big kiln. Take your time.",
+    par: 6,
+    shelf: shelf_of("""
+         + + + +
+        ↗ ↗ . ↖ ↖
+       . + ← → + ↙
+      ↘ + + → + + +
+       + ↖ ↖ . + ↗
+        → + ↘ ↗ +
+         + ← + ↗
+      """),
+  },
+  Level {
+    id: "18",
+    name: "Master Potter",
+    note: "Nobody else in the studio thinks that it will fit.",
+    par: 7,
+    shelf: shelf_of("""
+         + → + +
+        ↙ ↖ ↙ + ↖
+       + ↘ + ↗ → +
+      . + + → + → +
+       ↗ ↘ ↘ + → +
+        . + + ↖ .
+         → + + ←
+      """),
+  },
+]
