@@ -1,0 +1,20 @@
+// The bare shelf, with its free cells lit.
+import ../geometry { center }
+import ../rules/shelf { Shelf }
+
+const hexagon = "0,-57.7 50,-28.9 50,28.9 0,57.7 -50,28.9 -50,-28.9"
+
+pub view Slab(shelf: Shelf) {
+  <g class="side" transform="translate(0 14)"><Hexagons shelf={shelf}/></g>
+  <g class="edge"><Hexagons shelf={shelf}/></g>
+  <g class="top"><Hexagons shelf={shelf}/></g>
+  for cell in shelf.free_cells() key (cell.column, cell.row) {
+    <polygon class="gap" points={hexagon} transform="{center(cell).translation()} scale(0.8)"/>
+  }
+}
+
+view Hexagons(shelf: Shelf) {
+  for i, cell in shelf.cells key i {
+    <polygon points={hexagon} transform={center(cell).translation()}/>
+  }
+}

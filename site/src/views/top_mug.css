@@ -1,0 +1,18 @@
+/* Every part takes its color from the pot's, so that one transition fires the whole mug. */
+.pot { color: color-mix(in oklab, var(--glaze) 11%, var(--bisque)) }
+
+.shadow { opacity: 0.38 }
+.shadow path { fill: none; stroke: #000; stroke-width: 15 }
+
+.handle-edge, .handle, .handle-light { fill: none }
+.handle-edge { stroke: color-mix(in oklab, currentColor 62%, #2a1206); stroke-width: 16 }
+.handle { stroke: currentColor; stroke-width: 12.5 }
+.handle-light { stroke: #fff; stroke-width: 3.5; opacity: 0.25 }
+
+.body { fill: currentColor; stroke: color-mix(in oklab, currentColor 62%, #2a1206); stroke-width: 2 }
+.hollow { fill: url(#hollow) }
+.rim { fill: none; stroke: #fff; stroke-width: 4; opacity: 0.22 }
+.gloss { fill: none; stroke: #fff; stroke-width: 4; stroke-linecap: round; opacity: 0 }
+
+.pattern { color: #6b4a30; fill: currentColor; opacity: 0.13 }
+.line { fill: none; stroke: currentColor; stroke-width: 4; stroke-linecap: round }
