@@ -1,13 +1,72 @@
-import test_tabs { css, open_tab }
+import test_tabs { css, open_tab, wait }
+import ./helpers { drawn, message, pick, twist, twists }
 
 with test_tabs
 
 test "the first shelf is drawn with its mugs and its gaps where they belong" {
   tab = open_tab("/")
   expect tab.count(css(".piece")) == 4
-  expect tab.attribute(css("[aria-label^='Mug 3,'] .pot"), "transform") == "translate(300.0 86.6)"
-  expect tab.attribute(css("[aria-label^='Mug 3,'] .turning"), "transform") == "rotate(180.0)"
+  expect drawn(tab, 3) == "translate(300.0 86.6) rotate(180.0)"
   expect tab.count(css(".gap")) == 2
   expect tab.count(css(".gap[transform^='translate(100.0 86.6)']")) == 1
   expect tab.count(css(".gap[transform^='translate(250.0 173.2)']")) == 1
+}
+
+test "a twist swings the handle, moves the gap and is counted" {
+  tab = open_tab("/")
+  expect message(tab) == "Pick a mug to twist." and tab.is_disabled("Twist clockwise")
+  twist(tab, 3, "counterclockwise")
+  expect drawn(tab, 3) == "translate(300.0 86.6) rotate(120.0)"
+  expect tab.name_of(css("#mug-3")) == "Mug 3, handle down left"
+  expect tab.count(css(".gap[transform^='translate(200.0 86.6)']")) == 1
+  expect twists(tab) == "1" and message(tab) == "There's room for one more!"
+}
+
+test "a jam moves nothing, costs nothing, and marks the mug that caused it" {
+  tab = open_tab("/")
+  before = List.filled_by(4, i => drawn(tab, i + 1))
+
+  // The third mug's handle turns the first one's, which has nowhere to go.
+  twist(tab, 3, "clockwise")
+  expect message(tab) == "Jammed! The marked mug would go off the shelf."
+  expect tab.count(css(".culprit")) == 1 and tab.count(css("#mug-1.culprit .warning")) == 1
+  expect List.filled_by(4, i => drawn(tab, i + 1)) == before
+  expect twists(tab) == "0" and tab.is_disabled("Undo")
+
+  pick(tab, 2)
+  expect tab.count(css(".culprit")) == 0
+}
+
+test "Undo takes back one twist, and Restart all of them" {
+  tab = open_tab("/")
+  twist(tab, 3, "counterclockwise")
+  twist(tab, 2, "clockwise")
+  expect twists(tab) == "2" and drawn(tab, 2) == "translate(0.0 86.6) rotate(0.0)"
+  tab.click("Undo")
+  wait(1s)
+  expect twists(tab) == "1" and drawn(tab, 2) == "translate(0.0 86.6) rotate(300.0)"
+  expect drawn(tab, 3) == "translate(300.0 86.6) rotate(120.0)"
+  tab.click("Restart")
+  wait(1s)
+  expect twists(tab) == "0" and drawn(tab, 3) == "translate(300.0 86.6) rotate(180.0)"
+  expect tab.is_disabled("Undo")
+}
+
+test "the keys twist the mug that has the focus, once for each press" {
+  tab = open_tab("/")
+  tab.press("left")
+  expect twists(tab) == "0"
+  tab.focus(css("#mug-2"))
+  tab.key_down("right")
+  tab.key_repeat("right")
+  tab.key_up("right")
+  wait(1s)
+  expect twists(tab) == "1" and drawn(tab, 2) == "translate(0.0 86.6) rotate(0.0)"
+  expect tab.count(css(".culprit")) == 0
+  tab.press("left")
+  expect twists(tab) == "2"
+  tab.press("z")
+  expect twists(tab) == "1"
+  tab.press("r")
+  expect twists(tab) == "0"
 }

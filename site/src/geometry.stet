@@ -1,6 +1,6 @@
 // Where things are in the drawing, in which neighboring cells are 100 units apart.
 import ./rules/hex { Cell }
-import ./rules/mug { Mug }
+import ./rules/mug { Motion, Mug }
 
 const cell_width = 100.0
 const row_height = 86.6
@@ -26,6 +26,32 @@ pub fn center(cell: Cell) -> Point {
 pub fn pose_of(mug: Mug) -> Pose {
   Pose { at: center(mug.body), angle: F64(Int(mug.facing)) * degrees_per_twist }
 }
+
+// Where a mug is when it has made this fraction of a motion.
+pub fn pose_during(mug: Mug, motion: Motion, fraction: F64) -> Pose {
+  pose_of(mug).toward(pose_of(mug.after(motion)), fraction)
+}
+
+// Goes a fraction of the way to the target, turning the short way round.
+pub fn Pose.toward(self, target: Pose, fraction: F64) -> Pose {
+  Pose {
+    at: Point {
+      x: @at.x + (target.at.x - @at.x) * fraction,
+      y: @at.y + (target.at.y - @at.y) * fraction,
+    },
+    angle: @angle + short_turn(@angle, target.angle) * fraction,
+  }
+}
+
+// Whether the two are too close to tell apart.
+pub fn Pose.is_near(self, other: Pose) -> Bool {
+  @at.distance_to(other.at) < 0.3 and short_turn(@angle, other.angle).abs() < 0.3
+}
+
+pub fn Point.distance_to(self, other: Point) -> F64 { (other.x - @x).hypot(other.y - @y) }
+
+// The turn from one angle to another, between -180 and 180.
+fn short_turn(from: F64, to: F64) -> F64 { to - from - 360.0 * ((to - from) / 360.0).round() }
 
 pub fn Frame.around(cells: [Cell]) -> Frame {
   xs = cells.map(cell => center(cell).x)

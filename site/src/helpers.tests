@@ -1,0 +1,22 @@
+// Steps and questions that the page's tests share. Mugs count from 1, as their labels do.
+import test_tabs { BrowserTab, css, wait }
+
+pub fn pick(tab: BrowserTab, mug: Int) { tab.click(css("#mug-{mug} .hollow")) }
+
+// The way is "clockwise" or "counterclockwise".
+pub fn twist(tab: BrowserTab, mug: Int, way: Str) {
+  pick(tab, mug)
+  tab.click("Twist {way}")
+  wait(1s)
+}
+
+// Where a mug is drawn, as in "translate(50.0 0.0) rotate(60.0)".
+pub fn drawn(tab: BrowserTab, mug: Int) -> Text {
+  place = tab.attribute(css("#mug-{mug} .pot"), "transform") else "nowhere"
+  angle = tab.attribute(css("#mug-{mug} .turning"), "transform") else "unturned"
+  "{place} {angle}"
+}
+
+pub fn twists(tab: BrowserTab) -> Text { tab.texts(css("#twists")).join("") }
+
+pub fn message(tab: BrowserTab) -> Text { tab.texts(css("#message")).join("") }

@@ -1,0 +1,26 @@
+// The keyboard's shortcuts.
+import widgets/shortcuts { Command }
+import ./game
+
+type Shortcut = counterclockwise | clockwise | undo | restart
+
+pub const commands: List<Command<Shortcut>> = [
+  Command { id: Shortcut.counterclockwise, label: "Twist counterclockwise", keys: "left" },
+  Command { id: Shortcut.clockwise, label: "Twist clockwise", keys: "right" },
+  Command { id: Shortcut.undo, label: "Undo", keys: "z" },
+  Command { id: Shortcut.restart, label: "Restart", keys: "r" },
+]
+
+var listener = shortcuts.Listener()
+
+pub fn press(event: KeyEvent) {
+  // A key that's held down would spend twists faster than anyone could watch.
+  shortcut = @listener.press(event, commands) else return
+  if event.repeat { return }
+  match shortcut {
+    :counterclockwise => game.twist_selected(:counterclockwise)
+    :clockwise => game.twist_selected(:clockwise)
+    :undo => game.undo()
+    :restart => game.start_over()
+  }
+}

@@ -1,0 +1,62 @@
+// The potter's bench beside the kiln, with the score, what to do next and the controls.
+import icons { Icon }
+import ../game
+import ../rules/chain { Cause }
+
+table jam_message(cause: Cause) -> Str {
+  :off_shelf => "Jammed! The marked mug would go off the shelf."
+  :two_ways  => "Jammed! The marked mug would have to move in two ways at once."
+  :same_cell => "Jammed! The marked mug would end up in the same cell as another."
+}
+
+fn message() -> Str {
+  if game.refusal?.jam is some(jam) { return jam_message(jam.cause) }
+  if game.has_room { return "There's room for one more!" }
+  if game.selected is none { return "Pick a mug to twist." }
+  "Twist it either way with the arrows."
+}
+
+pub view Bench() {
+  <section class="bench" aria-label="Bench">
+    <hgroup>
+      <p class="kicker">"Shelf {game.level.id}"</p>
+      <h2>{game.level.name}</h2>
+      <p class="note">{game.level.note}</p>
+    </hgroup>
+    <dl class="tally">
+      <div><dt>"Twists"</dt><dd id="twists">{game.round.now.twists}</dd></div>
+      <div><dt>"Par"</dt><dd id="par">{game.level.par}</dd></div>
+    </dl>
+    <p id="message" role="status" class.jammed={game.refusal is not none}>{message()}</p>
+    <Controls/>
+  </section>
+}
+
+view Controls() {
+  <div class="controls">
+    <div class="buttons twisters">
+      <button
+        aria-label="Twist counterclockwise"
+        disabled={game.selected is none}
+        on.click={game.twist_selected(:counterclockwise)}
+      >
+        <Icon name={icons.rotate_ccw}/>
+      </button>
+      <button
+        aria-label="Twist clockwise"
+        disabled={game.selected is none}
+        on.click={game.twist_selected(:clockwise)}
+      >
+        <Icon name={icons.rotate_cw}/>
+      </button>
+    </div>
+    <div class="buttons">
+      <button class="ghost" disabled={not game.round.can_undo()} on.click={game.undo()}>
+        <Icon name={icons.undo_2}/>"Undo"
+      </button>
+      <button class="ghost" on.click={game.start_over()}>
+        <Icon name={icons.skip_back}/>"Restart"
+      </button>
+    </div>
+  </div>
+}

@@ -1,0 +1,16 @@
+.piece { cursor: pointer; outline: none }
+
+.ring { fill: none; stroke: #fff; stroke-width: 5; opacity: 0; transition: opacity 0.15s }
+.piece[aria-pressed="true"] .ring, .piece:focus-visible .ring { stroke: #5fd0ff; stroke-width: 7; opacity: 1 }
+
+@media (hover: hover) {
+  .piece:hover .ring { opacity: 1 }
+}
+
+.culprit :global(.pot) { color: var(--jam) }
+
+.warning { animation: pop 0.25s }
+.warning circle { fill: #8d140b }
+.warning path { stroke: #fff; stroke-width: 6.5; stroke-linecap: round }
+
+@keyframes pop { from { scale: 0 } 70% { scale: 1.25 } }

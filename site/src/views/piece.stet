@@ -1,0 +1,48 @@
+// One mug on the shelf, which can be picked, and glides to wherever it should be.
+import ../game
+import ../geometry { Pose }
+import ../glazes
+import ../rules/mug { Mug }
+import ./top_mug { TopMug }
+
+// The time in which a gliding mug covers about two thirds of the way that's left.
+const glide_ms = 65.0
+
+pub view Piece(number: Int, mug: Mug, target: Pose) {
+  var pose = target
+
+  live is_culprit = game.refusal?.jam is some(jam) and jam.mug == number
+
+  task glide {
+    run while @pose != target
+
+    var last_frame = await Window.next_frame()
+    loop {
+      now = await Window.next_frame()
+      next = @pose.toward(target, 1.0 - ((last_frame - now) / glide_ms).exp())
+      last_frame = now
+      is_instant = Window.matches_media("(prefers-reduced-motion: reduce)")
+      @pose = if is_instant or next.is_near(target) { target } else { next }
+    }
+  }
+
+  <g
+    id="mug-{number + 1}"
+    class="piece"
+    class.culprit={@is_culprit}
+    role="button"
+    tabindex="0"
+    aria-label="Mug {number + 1}, handle {mug.facing.label}"
+    aria-pressed={game.selected == number}
+    on.focus={game.select(number)}
+    on.click={game.select(number)}
+  >
+    <TopMug pose={@pose} decor={glazes.decor(number)} finish={:raw}/>
+    <g transform={@pose.at.translation()}>
+      <circle class="ring" r="49"/>
+      if @is_culprit {
+        <g class="warning"><circle r="22"/><path d="M0 -11V2M0 11v0.1"/></g>
+      }
+    </g>
+  </g>
+}
