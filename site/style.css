@@ -9,6 +9,7 @@
   --note: light-dark(#fffaf1, #2b211c);
   --bisque: #ead9c3;
   --gold: #ffc95e;
+  --pick: #6fd6ff;
   --jam: #ff5c4d;
 }
 

@@ -1,6 +1,6 @@
 // Follows a twist from mug to mug, to find how each would move and whether the shelf jams.
 import ./hex { Spin }
-import ./mug { Motion }
+import ./mug { Motion, Mug }
 import ./shelf { Shelf }
 
 pub data Twist { mug: Int, spin: Spin }
@@ -45,6 +45,19 @@ pub fn follow(shelf: Shelf, twist: Twist) -> Chain {
 
   if find_collision(shelf, motions) is some(jam) { return Chain { motions, jam } }
   Chain { motions, jam: none }
+}
+
+// The motions that are asked of one mug. Only a mug in a jam can have more than one.
+pub fn Chain.demands_on(self, mugs: [Mug], mug: Int) -> List<Motion> {
+  var demands: List<Motion> = [@motions[mug]]
+  if @jam == (Jam { mug, cause: :two_ways }) {
+    for i, pusher in mugs {
+      push = pusher.push(@motions[i], mugs[mug])
+      if i != mug and not demands.has(push) { demands.push(push) }
+    }
+  }
+
+  demands.filter(motion => motion != :still)
 }
 
 fn next_pusher(motions: [Motion], is_done: [Bool]) -> Int? {

@@ -57,6 +57,11 @@ test "a mug can't be both shoved and turned" {
        + ↗ .
     """
   expect jam_of(before, 0, :counterclockwise) == Jam { mug: 3, cause: :two_ways }
+
+  shelf = shelf_of(before)
+  jammed = follow(shelf, Twist { mug: 0, spin: :counterclockwise })
+  expect jammed.demands_on(shelf.mugs, 3) == [:slide(:east), :turn(:clockwise)]
+  expect jammed.demands_on(shelf.mugs, 2) == [:slide(:east)]
 }
 
 test "two mugs can't head for one cell" {

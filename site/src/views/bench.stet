@@ -4,13 +4,16 @@ import ../game
 import ../rules/chain { Cause }
 
 table jam_message(cause: Cause) -> Str {
-  :off_shelf => "Jammed! The marked mug would go off the shelf."
-  :two_ways  => "Jammed! The marked mug would have to move in two ways at once."
-  :same_cell => "Jammed! The marked mug would end up in the same cell as another."
+  :off_shelf => "The marked mug would go off the shelf."
+  :two_ways  => "The marked mug would have to move in two ways at once."
+  :same_cell => "The marked mug would end up in the same cell as another."
 }
 
-fn message() -> Str {
-  if game.refusal?.jam is some(jam) { return jam_message(jam.cause) }
+fn message() -> Text {
+  if game.jam is some(jam) {
+    return "{if game.is_jammed { "Jammed!" } else { "That way jams." }} {jam_message(jam.cause)}"
+  }
+
   if game.has_room { return "There's room for one more!" }
   if game.selected is none { return "Pick a mug to twist." }
   "Twist it either way with the arrows."
@@ -27,7 +30,7 @@ pub view Bench() {
       <div><dt>"Twists"</dt><dd id="twists">{game.round.now.twists}</dd></div>
       <div><dt>"Par"</dt><dd id="par">{game.level.par}</dd></div>
     </dl>
-    <p id="message" role="status" class.jammed={game.refusal is not none}>{message()}</p>
+    <p id="message" role="status" class.jammed={game.jam is not none}>{message()}</p>
     <Controls/>
   </section>
 }

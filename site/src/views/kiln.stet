@@ -1,6 +1,7 @@
 // The inside of the kiln, seen from above.
 import ../game
 import ../geometry { Frame, Pose, pose_during, pose_of }
+import ./arrows { Forecast, Knobs }
 import ./piece { Piece }
 import ./slab { Slab }
 import ./top_mug { MugShading }
@@ -8,13 +9,13 @@ import ./top_mug { MugShading }
 // How much of a twist is drawn before a jam stops it.
 const give = 0.2
 
+// How much of the attempted twist is drawn.
+live lean = if game.strain.running and game.is_jammed { give } else { 0.0 }
+
 live poses: List<Pose> = List.filled_by(game.shelf.mugs.size, number => {
   mug = game.shelf.mugs[number]
-  if game.strain.running and game.refusal is some(refusal) {
-    return pose_during(mug, refusal.motions[number], give)
-  }
-
-  pose_of(mug)
+  outlook = game.outlook else return pose_of(mug)
+  pose_during(mug, outlook.motions[number], @lean)
 })
 
 pub view Kiln() {
@@ -26,6 +27,11 @@ pub view Kiln() {
       <Slab shelf={game.shelf}/>
       for number, mug in game.shelf.mugs key number {
         <Piece number={number} mug={mug} target={@poses[number]}/>
+      }
+      if game.outlook is some(outlook) { <Forecast mugs={game.shelf.mugs} outlook={outlook}/> }
+      if game.selected is some(number) {
+        mug = game.shelf.mugs[number]
+        <Knobs key={(number, Int(mug.facing))} mug={mug}/>
       }
     </svg>
   </div>

@@ -1,7 +1,7 @@
 .piece { cursor: pointer; outline: none }
 
 .ring { fill: none; stroke: #fff; stroke-width: 5; opacity: 0; transition: opacity 0.15s }
-.piece[aria-pressed="true"] .ring, .piece:focus-visible .ring { stroke: #5fd0ff; stroke-width: 7; opacity: 1 }
+.piece[aria-pressed="true"] .ring, .piece:focus-visible .ring { stroke: var(--pick); stroke-width: 7; opacity: 1 }
 
 @media (hover: hover) {
   .piece:hover .ring { opacity: 1 }

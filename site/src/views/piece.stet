@@ -11,7 +11,7 @@ const glide_ms = 65.0
 pub view Piece(number: Int, mug: Mug, target: Pose) {
   var pose = target
 
-  live is_culprit = game.refusal?.jam is some(jam) and jam.mug == number
+  live is_culprit = game.jam?.mug == number
 
   task glide {
     run while @pose != target

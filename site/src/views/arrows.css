@@ -1,0 +1,18 @@
+path { fill: none; stroke-linecap: round; stroke-linejoin: round }
+
+.knob { cursor: pointer; animation: appear 0.3s }
+.reach { fill: transparent }
+.face { fill: var(--pick); stroke: #0c3348; stroke-width: 3 }
+.knob path { stroke: #0c3348; stroke-width: 5 }
+
+@media (hover: hover) {
+  .knob:hover .face { fill: #fff }
+}
+
+.forecast { pointer-events: none; color: var(--pick) }
+.doomed { color: #ffd9d3 }
+.casing { stroke: #0c3348; stroke-width: 12 }
+.doomed .casing { stroke: #8d140b }
+.core { stroke: currentColor; stroke-width: 6 }
+
+@keyframes appear { from, 40% { opacity: 0 } }
