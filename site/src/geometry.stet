@@ -1,9 +1,12 @@
 // Where things are in the drawing, in which neighboring cells are 100 units apart.
+import math { tau }
 import ./rules/hex { Cell }
 import ./rules/mug { Motion, Mug }
 
 const cell_width = 100.0
 const row_height = 86.6
+const cell_radius = 57.7
+const shortest_lever = 32.0
 const margin = 100.0
 
 // Without this, the mugs on a small shelf would be drawn as large as plates.
@@ -68,6 +71,32 @@ pub fn Frame.around(cells: [Cell]) -> Frame {
 pub fn Frame.view_box(self) -> Text {
   "{@middle.x - @width / 2.0} {@middle.y - @height / 2.0} {@width} {@height}"
 }
+
+// The point that's under the pointer, in an <svg> that fits this frame in its middle.
+pub fn Frame.point_under(self, event: PointerEvent) -> Point {
+  scale = max(@width / event.width, @height / event.height)
+  Point {
+    x: @middle.x + (event.x - event.width / 2.0) * scale,
+    y: @middle.y + (event.y - event.height / 2.0) * scale,
+  }
+}
+
+pub fn cell_at(cells: [Cell], point: Point) -> Cell? {
+  near = cells.filter(cell => center(cell).distance_to(point) <= cell_radius)
+  try near.min_by(cell => center(cell).distance_to(point))
+}
+
+// How far clockwise a drag goes round a mug, in degrees.
+pub fn swept_angle(mug: Mug, from: Point, to: Point) -> F64 {
+  axis = center(mug.body)
+
+  // A grip near the middle has no leverage, so it drags the handle instead.
+  start = if axis.distance_to(from) < shortest_lever { center(mug.handle()) } else { from }
+  end = Point { x: start.x + to.x - from.x, y: start.y + to.y - from.y }
+  short_turn(axis.bearing_to(start), axis.bearing_to(end))
+}
+
+fn Point.bearing_to(self, other: Point) -> F64 { (other.y - @y).atan2(other.x - @x) * 360.0 / tau }
 
 // These two are for an SVG `transform`.
 pub fn Point.translation(self) -> Text { "translate({@x.to_fixed(1)} {@y.to_fixed(1)})" }

@@ -3,7 +3,7 @@ path { fill: none; stroke-linecap: round; stroke-linejoin: round }
 .knob { cursor: pointer; animation: appear 0.3s }
 .reach { fill: transparent }
 .face { fill: var(--pick); stroke: #0c3348; stroke-width: 3 }
-.knob path { stroke: #0c3348; stroke-width: 5 }
+.knob path { stroke: #0c3348; stroke-width: 4 }
 
 @media (hover: hover) {
   .knob:hover .face { fill: #fff }

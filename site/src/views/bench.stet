@@ -16,7 +16,7 @@ fn message() -> Text {
 
   if game.has_room { return "There's room for one more!" }
   if game.selected is none { return "Pick a mug to twist." }
-  "Twist it either way with the arrows."
+  "Press an arrow, or drag the handle round."
 }
 
 pub view Bench() {

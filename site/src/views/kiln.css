@@ -7,4 +7,4 @@
   user-select: none;
 }
 
-svg { position: absolute; inset: 0; width: 100%; height: 100% }
+svg { position: absolute; inset: 0; width: 100%; height: 100%; touch-action: none }

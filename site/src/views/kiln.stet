@@ -1,4 +1,5 @@
 // The inside of the kiln, seen from above.
+import ../drag
 import ../game
 import ../geometry { Frame, Pose, pose_during, pose_of }
 import ./arrows { Forecast, Knobs }
@@ -10,7 +11,13 @@ import ./top_mug { MugShading }
 const give = 0.2
 
 // How much of the attempted twist is drawn.
-live lean = if game.strain.running and game.is_jammed { give } else { 0.0 }
+live lean = match game.attempt {
+  none => 0.0
+  some(attempt) if attempt.was_refused => if game.strain.running { give } else { 0.0 }
+  some(attempt) => if game.jam is none { attempt.fraction } else { min(attempt.fraction, give) }
+}
+
+live is_dragging = (game.attempt?.fraction else 0.0) > 0.0
 
 live poses: List<Pose> = List.filled_by(game.shelf.mugs.size, number => {
   mug = game.shelf.mugs[number]
@@ -22,14 +29,23 @@ pub view Kiln() {
   live frame = Frame.around(game.shelf.cells)
 
   <div class="kiln">
-    <svg id="shelf" viewBox={@frame.view_box()} role="group" aria-label="Kiln shelf">
+    <svg
+      id="shelf"
+      viewBox={@frame.view_box()}
+      role="group"
+      aria-label="Kiln shelf"
+      on.pointerdown={if event.button == 0 { drag.grab(event.id, @frame.point_under(event)) }}
+      on.pointermove={drag.move(event.id, @frame.point_under(event))}
+      on.pointerup={drag.release(event.id, @frame.point_under(event))}
+      on.pointercancel={drag.cancel(event.id)}
+    >
       <defs><MugShading/></defs>
       <Slab shelf={game.shelf}/>
       for number, mug in game.shelf.mugs key number {
         <Piece number={number} mug={mug} target={@poses[number]}/>
       }
       if game.outlook is some(outlook) { <Forecast mugs={game.shelf.mugs} outlook={outlook}/> }
-      if game.selected is some(number) {
+      if game.selected is some(number) and not @is_dragging {
         mug = game.shelf.mugs[number]
         <Knobs key={(number, Int(mug.facing))} mug={mug}/>
       }

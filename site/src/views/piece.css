@@ -1,4 +1,4 @@
-.piece { cursor: pointer; outline: none }
+.piece { cursor: grab; outline: none }
 
 .ring { fill: none; stroke: #fff; stroke-width: 5; opacity: 0; transition: opacity 0.15s }
 .piece[aria-pressed="true"] .ring, .piece:focus-visible .ring { stroke: var(--pick); stroke-width: 7; opacity: 1 }

@@ -1,7 +1,7 @@
 /* Every part takes its color from the pot's, so that one transition fires the whole mug. */
 .pot { color: color-mix(in oklab, var(--glaze) 11%, var(--bisque)) }
 
-.shadow { opacity: 0.38 }
+.shadow { opacity: 0.38; pointer-events: none }
 .shadow path { fill: none; stroke: #000; stroke-width: 15 }
 
 .handle-edge, .handle, .handle-light { fill: none }

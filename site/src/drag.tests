@@ -1,0 +1,84 @@
+// On the first shelf, the third mug's body is at (300, 87) and its handle is at (200, 87). The
+// handle can swing down to (250, 173), and jams if it swings up.
+import test_tabs { BrowserTab, css, open_tab, wait }
+import ./helpers { drawn, message, twists }
+
+with test_tabs
+
+const board = css("#shelf")
+const untwisted = "translate(300.0 86.6) rotate(180.0)"
+const twisted = "translate(300.0 86.6) rotate(120.0)"
+
+fn pull_handle(tab: BrowserTab, x: F64, y: F64) {
+  tab.point_at(board, 200.0, 87.0)
+  tab.pointer_down()
+  tab.point_at(board, x, y)
+  wait(1s)
+}
+
+fn let_go(tab: BrowserTab) {
+  tab.pointer_up()
+  wait(1s)
+}
+
+test "a mug follows a drag, and is twisted when it's let go" {
+  tab = open_tab("/")
+  pull_handle(tab, 229.3, 157.3)
+  expect drawn(tab, 3) != untwisted and drawn(tab, 3) != twisted and twists(tab) == "0"
+  let_go(tab)
+  expect drawn(tab, 3) == twisted and twists(tab) == "1"
+}
+
+test "a short drag springs back" {
+  tab = open_tab("/")
+  pull_handle(tab, 204.0, 113.0)
+  expect drawn(tab, 3) != untwisted
+  let_go(tab)
+  expect drawn(tab, 3) == untwisted and twists(tab) == "0"
+}
+
+test "a drag into a jam gives a little, and is refused" {
+  tab = open_tab("/")
+  pull_handle(tab, 250.0, 0.0)
+  expect drawn(tab, 3) == "translate(300.0 86.6) rotate(192.0)"
+  let_go(tab)
+  expect drawn(tab, 3) == untwisted and twists(tab) == "0"
+  expect message(tab) == "Jammed! The marked mug would go off the shelf."
+}
+
+test "a drag is dropped if a key moves the mug meanwhile" {
+  tab = open_tab("/")
+  pull_handle(tab, 250.0, 173.0)
+  tab.press("left")
+  let_go(tab)
+  expect drawn(tab, 3) == twisted and twists(tab) == "1" and tab.count(css(".culprit")) == 0
+}
+
+test "a touch that's canceled twists nothing, and the next one works" {
+  tab = open_tab("/")
+  tab.finger_down(board, 200.0, 87.0)
+  tab.finger_move(board, 250.0, 173.0)
+  tab.cancel_touch()
+  wait(1s)
+  expect drawn(tab, 3) == untwisted and twists(tab) == "0"
+
+  // This one takes the mug by its middle, while a second finger rests on another mug.
+  tab.finger_down(board, 300.0, 87.0)
+  tab.finger_down(board, 0.0, 87.0, finger: 2)
+  tab.finger_up(finger: 2)
+  tab.finger_move(board, 300.0, 167.0)
+  tab.finger_up()
+  wait(1s)
+  expect drawn(tab, 3) == twisted and twists(tab) == "1"
+}
+
+test "pressing a gap lets go of the selected mug" {
+  tab = open_tab("/")
+  pull_handle(tab, 200.0, 87.0)
+  let_go(tab)
+  expect tab.count(css(".knob")) == 2
+  tab.point_at(board, 100.0, 87.0)
+  tab.pointer_down()
+  let_go(tab)
+  expect tab.count(css(".knob")) == 0
+}
