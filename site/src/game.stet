@@ -1,4 +1,6 @@
 // The shelf that's being played, and all that the player can do to it.
+import ./firing
+import ./glazes { Decor }
 import ./rules/chain { Chain, Jam, Twist }
 import ./rules/hex { Spin }
 import ./rules/levels { Level }
@@ -14,7 +16,8 @@ pub var selected: Int? = none
 pub var attempt: Attempt? = none
 
 pub live shelf = @round.now.shelf
-pub live has_room = @shelf.find_room() is not none
+pub live room = if @round.is_loaded { none } else { @shelf.find_room() }
+pub live last_decor = decor_of(@level.shelf.mugs.size)
 
 // What the attempt would do.
 pub live outlook: Chain? = match (@selected, @attempt) {
@@ -25,12 +28,25 @@ pub live outlook: Chain? = match (@selected, @attempt) {
 pub live jam: Jam? = @outlook?.jam
 pub live is_jammed = @attempt?.was_refused else false
 
+// These count down, so that the last mug's is the one that the level's seed picks.
+pub fn decor_of(mug: Int) -> Decor {
+  glazes.decor(@level.id.seed() + @level.shelf.mugs.size - mug)
+}
+
+pub fn play(next: Level) {
+  @level = next
+  @selected = none
+  start_over()
+}
+
 pub fn start_over() {
   @round = Round(@level.shelf)
   @attempt = none
+  firing.put_out()
 }
 
 pub fn select(mug: Int?) {
+  if @round.is_loaded { return }
   if mug != @selected { @attempt = none }
   @selected = mug
 }
@@ -58,6 +74,14 @@ pub fn twist_selected(spin: Spin) {
 pub fn undo() {
   @round.undo()
   @attempt = none
+}
+
+// Puts the last mug on the shelf, if there's room, and fires the kiln.
+pub fn load() {
+  if not @round.load() { return }
+  @selected = none
+  @attempt = none
+  firing.light()
 }
 
 // While this runs, the mugs in a jam are drawn pressing against each other.

@@ -1,13 +1,20 @@
 // Steps and questions that the page's tests share. Mugs count from 1, as their labels do.
 import test_tabs { BrowserTab, css, wait }
 
-pub fn pick(tab: BrowserTab, mug: Int) { tab.click(css("#mug-{mug} .hollow")) }
+// This uses the focus, because a pointer on the shelf needs a real browser, which is much slower.
+pub fn pick(tab: BrowserTab, mug: Int) { tab.focus(css("#mug-{mug}")) }
 
 // The way is "clockwise" or "counterclockwise".
 pub fn twist(tab: BrowserTab, mug: Int, way: Str) {
   pick(tab, mug)
   tab.click("Twist {way}")
   wait(1s)
+}
+
+// Adds the last mug, and waits for the kiln to cool.
+pub fn fire(tab: BrowserTab) {
+  tab.click("Add it and fire")
+  wait(6s)
 }
 
 // Where a mug is drawn, as in "translate(50.0 0.0) rotate(60.0)".

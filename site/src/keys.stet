@@ -2,11 +2,12 @@
 import widgets/shortcuts { Command }
 import ./game
 
-type Shortcut = counterclockwise | clockwise | undo | restart
+type Shortcut = counterclockwise | clockwise | fire | undo | restart
 
 pub const commands: List<Command<Shortcut>> = [
   Command { id: Shortcut.counterclockwise, label: "Twist counterclockwise", keys: "left" },
   Command { id: Shortcut.clockwise, label: "Twist clockwise", keys: "right" },
+  Command { id: Shortcut.fire, label: "Add the last mug and fire", keys: "f" },
   Command { id: Shortcut.undo, label: "Undo", keys: "z" },
   Command { id: Shortcut.restart, label: "Restart", keys: "r" },
 ]
@@ -20,6 +21,7 @@ pub fn press(event: KeyEvent) {
   match shortcut {
     :counterclockwise => game.twist_selected(:counterclockwise)
     :clockwise => game.twist_selected(:clockwise)
+    :fire => game.load()
     :undo => game.undo()
     :restart => game.start_over()
   }

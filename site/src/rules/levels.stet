@@ -2,18 +2,33 @@
 import ./picture { shelf_of }
 import ./shelf { Shelf }
 
-// `par` is the fewest twists that make room. Stars are saved under `id`, so it must never change.
-pub data Level { key id: Text, name: Text, note: Text, par: Int, shelf: Shelf }
+pub type LevelId = numbered(Int)
+
+// `par` is the fewest twists that make room.
+pub data Level { id: LevelId, name: Text, note: Text, par: Int, shelf: Shelf }
+
+pub fn LevelId.title(self) -> Text {
+  match self {
+    :numbered(number) => "Shelf {number}"
+  }
+}
+
+// This picks the level's glazes.
+pub fn LevelId.seed(self) -> Int {
+  match self {
+    :numbered(number) => number
+  }
+}
 
 // Returns the level that comes after this one, if it's in the list and isn't the last.
-pub fn after(id: Str) -> Level? {
+pub fn after(id: LevelId) -> Level? {
   position = try all.find_where(level => level.id == id)
   all.get(position + 1)
 }
 
 pub const all: List<Level> = [
   Level {
-    id: "1",
+    id: :numbered(1),
     name: "First Firing",
     note: "Two free cells side by side are room for a mug. Swing one handle out of the way.",
     par: 1,
@@ -24,7 +39,7 @@ pub const all: List<Level> = [
       """),
   },
   Level {
-    id: "2",
+    id: :numbered(2),
     name: "Gears",
     note: "A handle turns any handle that it meets.",
     par: 1,
@@ -35,7 +50,7 @@ pub const all: List<Level> = [
       """),
   },
   Level {
-    id: "3",
+    id: :numbered(3),
     name: "Elbow Room",
     note: "A handle shoves any mug that it meets, one cell along.",
     par: 1,
@@ -46,7 +61,7 @@ pub const all: List<Level> = [
       """),
   },
   Level {
-    id: "4",
+    id: :numbered(4),
     name: "Two Steps",
     note: "Nothing can go over the edge, so one twist often has to clear the way for another.",
     par: 2,
@@ -58,7 +73,7 @@ pub const all: List<Level> = [
       """),
   },
   Level {
-    id: "5",
+    id: :numbered(5),
     name: "The Queue",
     note: "A mug that's shoved will shove the next one in line.",
     par: 2,
@@ -69,7 +84,7 @@ pub const all: List<Level> = [
       """),
   },
   Level {
-    id: "6",
+    id: :numbered(6),
     name: "Knock-on",
     note: "A sliding mug turns any handle that it meets from the side.",
     par: 2,
@@ -81,7 +96,7 @@ pub const all: List<Level> = [
       """),
   },
   Level {
-    id: "7",
+    id: :numbered(7),
     name: "Elevenses",
     note: "A twist that jams costs nothing, so try things.",
     par: 2,
@@ -94,7 +109,7 @@ pub const all: List<Level> = [
       """),
   },
   Level {
-    id: "8",
+    id: :numbered(8),
     name: "Short Order",
     note: "Watch the gaps, and not the mugs. Where can each one go?",
     par: 3,
@@ -106,7 +121,7 @@ pub const all: List<Level> = [
       """),
   },
   Level {
-    id: "9",
+    id: :numbered(9),
     name: "Honeycomb",
     note: "There are three gaps, and you only need two of them.",
     par: 3,
@@ -119,7 +134,7 @@ pub const all: List<Level> = [
       """),
   },
   Level {
-    id: "10",
+    id: :numbered(10),
     name: "Lozenge",
     note: "A shove can't always be twisted back, but Undo is free.",
     par: 3,
@@ -134,7 +149,7 @@ pub const all: List<Level> = [
       """),
   },
   Level {
-    id: "11",
+    id: :numbered(11),
     name: "Market Day",
     note: "One twist can send a gap a long way.",
     par: 3,
@@ -147,7 +162,7 @@ pub const all: List<Level> = [
       """),
   },
   Level {
-    id: "12",
+    id: :numbered(12),
     name: "Clockwork",
     note: "Look for handles that are lined up like gears.",
     par: 4,
@@ -160,7 +175,7 @@ pub const all: List<Level> = [
       """),
   },
   Level {
-    id: "13",
+    id: :numbered(13),
     name: "Pyrometric Cone",
     note: "The corners are tight, and the gaps are far apart.",
     par: 4,
@@ -175,7 +190,7 @@ pub const all: List<Level> = [
       """),
   },
   Level {
-    id: "14",
+    id: :numbered(14),
     name: "Tall Order",
     note: "Work backward. Which twist could be the last?",
     par: 4,
@@ -190,7 +205,7 @@ pub const all: List<Level> = [
       """),
   },
   Level {
-    id: "15",
+    id: :numbered(15),
     name: "Hourglass",
     note: "Everything has to get through the middle.",
     par: 5,
@@ -203,7 +218,7 @@ pub const all: List<Level> = [
       """),
   },
   Level {
-    id: "16",
+    id: :numbered(16),
     name: "Wedding Set",
     note: "The couple asked for thirteen, and then remembered an aunt.",
     par: 5,
@@ -216,7 +231,7 @@ pub const all: List<Level> = [
       """),
   },
   Level {
-    id: "17",
+    id: :numbered(17),
     name: "Full House",
     note: "This is the big kiln. Take your time.",
     par: 6,
@@ -231,7 +246,7 @@ pub const all: List<Level> = [
       """),
   },
   Level {
-    id: "18",
+    id: :numbered(18),
     name: "Master Potter",
     note: "Nobody else in the studio thinks that it will fit.",
     par: 7,

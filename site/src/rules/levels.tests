@@ -7,10 +7,10 @@ test "each level has no room at first, and its par is the fewest twists that mak
 }
 
 test "the levels are numbered in order, and never get shorter" {
-  expect all.map(level => level.id) == List.filled_by(18, i => "{i + 1}")
+  expect all.map(level => level.id) == List.filled_by(18, i => LevelId.numbered(i + 1))
   expect all.map(level => level.par) == all.map(level => level.par).sorted()
-  expect after("1")?.id == "2"
-  expect after("18") is none
+  expect after(:numbered(1))?.id == LevelId.numbered(2)
+  expect after(:numbered(18)) is none
 }
 
 test "every shelf is drawn on the grid" {

@@ -1,11 +1,11 @@
 import test_tabs { css, open_tab, wait }
-import ../helpers { drawn, message, pick, twists }
+import ../helpers { drawn, message, twists }
 
 with test_tabs
 
 test "pointing at a knob shows what it would do, and pressing it does that" {
   tab = open_tab("/")
-  pick(tab, 3)
+  tab.click(css("#mug-3 .hollow"))
   tab.hover(css(".knob-counterclockwise"))
   expect tab.count(css(".forecast g")) == 1 and tab.count(css(".doomed")) == 0
   expect tab.attribute(css(".forecast .turn"), "transform")
@@ -18,7 +18,7 @@ test "pointing at a knob shows what it would do, and pressing it does that" {
 
 test "a jam is foretold while it's pointed at, and stays marked once it's tried" {
   tab = open_tab("/")
-  pick(tab, 3)
+  tab.click(css("#mug-3 .hollow"))
   tab.hover(css(".knob-clockwise"))
   expect message(tab) == "That way jams. The marked mug would go off the shelf."
   expect tab.count(css(".doomed .turn")) == 2 and tab.count(css("#mug-1.culprit")) == 1
@@ -33,7 +33,7 @@ test "a jam is foretold while it's pointed at, and stays marked once it's tried"
 
 test "a double click on a knob is one twist" {
   tab = open_tab("/")
-  pick(tab, 3)
+  tab.click(css("#mug-3 .hollow"))
   tab.double_click(css(".knob-counterclockwise"))
   expect twists(tab) == "1" and tab.count(css(".culprit")) == 0
 }

@@ -16,7 +16,7 @@
   text-transform: uppercase;
 }
 
-h2 { margin-block: 0.1rem 0.4rem; font-size: 2rem; line-height: 1.1 }
+h2 { margin-block: 0.1rem 0.4rem; font: 700 2rem / 1.1 var(--font-heading) }
 .note { min-height: 3lh; font-size: 1rem }
 
 .tally { display: flex; margin: 0; text-align: center }
@@ -24,8 +24,17 @@ h2 { margin-block: 0.1rem 0.4rem; font-size: 2rem; line-height: 1.1 }
 .tally div + div { border-inline-start: 1px solid var(--border) }
 dd { margin: 0; font: 700 2.2rem / 1.1 var(--font-heading); font-variant-numeric: lining-nums }
 
+.last-mug { display: grid; flex: 1; align-content: center; justify-items: center; gap: 0.5rem }
+.last-mug > :last-child { min-height: 2.75rem; padding-inline: 1.25rem }
+.caption { margin: 0; align-content: center; color: var(--muted-foreground); font: italic 1.05rem var(--font-heading) }
+.waiting { width: clamp(4rem, 100vh - 40rem, 9rem); translate: 7% }
+.eager .waiting { animation: hop 0.45s ease-out alternate 6 }
+
+@keyframes hop { to { translate: 7% -12%; rotate: -5deg } }
+
 /* This keeps one height whatever it says, so that the buttons stay under the pointer. */
 #message {
+  margin: 0;
   display: grid;
   place-content: center;
   min-height: calc(3lh + 1rem);

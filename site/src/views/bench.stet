@@ -2,6 +2,8 @@
 import icons { Icon }
 import ../game
 import ../rules/chain { Cause }
+import ./side_mug { SideMug }
+import ./verdict { Verdict }
 
 table jam_message(cause: Cause) -> Str {
   :off_shelf => "The marked mug would go off the shelf."
@@ -14,7 +16,7 @@ fn message() -> Text {
     return "{if game.is_jammed { "Jammed!" } else { "That way jams." }} {jam_message(jam.cause)}"
   }
 
-  if game.has_room { return "There's room for one more!" }
+  if game.room is not none { return "There's room for one more!" }
   if game.selected is none { return "Pick a mug to twist." }
   "Press an arrow, or drag the handle round."
 }
@@ -22,7 +24,7 @@ fn message() -> Text {
 pub view Bench() {
   <section class="bench" aria-label="Bench">
     <hgroup>
-      <p class="kicker">"Shelf {game.level.id}"</p>
+      <p class="kicker">{game.level.id.title()}</p>
       <h2>{game.level.name}</h2>
       <p class="note">{game.level.note}</p>
     </hgroup>
@@ -30,9 +32,27 @@ pub view Bench() {
       <div><dt>"Twists"</dt><dd id="twists">{game.round.now.twists}</dd></div>
       <div><dt>"Par"</dt><dd id="par">{game.level.par}</dd></div>
     </dl>
-    <p id="message" role="status" class.jammed={game.jam is not none}>{message()}</p>
-    <Controls/>
+    if game.round.is_loaded {
+      <Verdict/>
+    } else {
+      <LastMug/>
+      <p id="message" role="status" class.jammed={game.jam is not none}>{message()}</p>
+      <Controls/>
+    }
   </section>
+}
+
+view LastMug() {
+  <div class="last-mug" class.eager={game.room is not none}>
+    <div class="waiting"><SideMug decor={game.last_decor} is_glazed={false}/></div>
+    if game.room is none {
+      <p class="caption">"One mug is left over."</p>
+    } else {
+      <button class="primary" on.click={game.load()}>
+        <Icon name={icons.flame}/>"Add it and fire"
+      </button>
+    }
+  </div>
 }
 
 view Controls() {

@@ -1,9 +1,11 @@
 // The inside of the kiln, seen from above.
 import ../drag
+import ../firing
 import ../game
 import ../geometry { Frame, Pose, pose_during, pose_of }
 import ./arrows { Forecast, Knobs }
 import ./piece { Piece }
+import ./room { Room }
 import ./slab { Slab }
 import ./top_mug { MugShading }
 
@@ -28,8 +30,10 @@ live poses: List<Pose> = List.filled_by(game.shelf.mugs.size, number => {
 pub view Kiln() {
   live frame = Frame.around(game.shelf.cells)
 
-  <div class="kiln">
+  <div class="kiln stage-{firing.stage.name}">
+    <div class="fire"></div>
     <svg
+      key={game.level.id.title()}
       id="shelf"
       viewBox={@frame.view_box()}
       role="group"
@@ -40,7 +44,8 @@ pub view Kiln() {
       on.pointercancel={drag.cancel(event.id)}
     >
       <defs><MugShading/></defs>
-      <Slab shelf={game.shelf}/>
+      <Slab shelf={game.shelf} shows_gaps={not game.round.is_loaded}/>
+      if game.room is some(room) { <Room mug={room}/> }
       for number, mug in game.shelf.mugs key number {
         <Piece number={number} mug={mug} target={@poses[number]}/>
       }
@@ -50,5 +55,19 @@ pub view Kiln() {
         <Knobs key={(number, Int(mug.facing))} mug={mug}/>
       }
     </svg>
+    <div class="haze"></div>
+    if firing.stage == :heating or firing.stage == :cooling { <Sparks/> }
   </div>
+}
+
+// The multipliers only scatter the sparks, so that no pattern shows.
+view Sparks() {
+  for i in 0..36 {
+    <i
+      class="spark"
+      style.left="{i * 37 % 100}%"
+      style.animation-delay="{i * 271 % 2300}ms"
+      style.--drift="{i * 53 % 160 - 80}px"
+    ></i>
+  }
 }

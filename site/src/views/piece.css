@@ -1,4 +1,6 @@
 .piece { cursor: grab; outline: none }
+.idle { pointer-events: none }
+.last { transform-box: fill-box; transform-origin: center; animation: set-down 0.5s ease-in }
 
 .ring { fill: none; stroke: #fff; stroke-width: 5; opacity: 0; transition: opacity 0.15s }
 .piece[aria-pressed="true"] .ring, .piece:focus-visible .ring { stroke: var(--pick); stroke-width: 7; opacity: 1 }
@@ -13,4 +15,5 @@
 .warning circle { fill: #8d140b }
 .warning path { stroke: #fff; stroke-width: 6.5; stroke-linecap: round }
 
+@keyframes set-down { from { scale: 2.4; opacity: 0 } 40% { opacity: 1 } }
 @keyframes pop { from { scale: 0 } 70% { scale: 1.25 } }

@@ -1,12 +1,18 @@
 // One mug on the shelf, which can be picked, and glides to wherever it should be.
+import ../firing { Stage }
 import ../game
 import ../geometry { Pose }
-import ../glazes
 import ../rules/mug { Mug }
-import ./top_mug { TopMug }
+import ./top_mug { Finish, TopMug }
 
 // The time in which a gliding mug covers about two thirds of the way that's left.
 const glide_ms = 65.0
+
+table finish_at(stage: Stage) -> Finish {
+  :cold or :loading => :raw
+  :heating          => :glowing
+  :cooling or :done => :glazed
+}
 
 pub view Piece(number: Int, mug: Mug, target: Pose) {
   var pose = target
@@ -30,14 +36,17 @@ pub view Piece(number: Int, mug: Mug, target: Pose) {
     id="mug-{number + 1}"
     class="piece"
     class.culprit={@is_culprit}
+    class.last={number == game.level.shelf.mugs.size}
+    class.idle={game.round.is_loaded}
+    style.--delay="{number * 35}ms"
     role="button"
-    tabindex="0"
+    tabindex={if game.round.is_loaded { -1 } else { 0 }}
     aria-label="Mug {number + 1}, handle {mug.facing.label}"
     aria-pressed={game.selected == number}
     on.focus={game.select(number)}
     on.click={game.select(number)}
   >
-    <TopMug pose={@pose} decor={glazes.decor(number)} finish={:raw}/>
+    <TopMug pose={@pose} decor={game.decor_of(number)} finish={finish_at(firing.stage)}/>
     <g transform={@pose.at.translation()}>
       <circle class="ring" r="49"/>
       if @is_culprit {

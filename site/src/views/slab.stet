@@ -4,11 +4,11 @@ import ../rules/shelf { Shelf }
 
 const hexagon = "0,-57.7 50,-28.9 50,28.9 0,57.7 -50,28.9 -50,-28.9"
 
-pub view Slab(shelf: Shelf) {
+pub view Slab(shelf: Shelf, shows_gaps: Bool) {
   <g class="side" transform="translate(0 14)"><Hexagons shelf={shelf}/></g>
   <g class="edge"><Hexagons shelf={shelf}/></g>
   <g class="top"><Hexagons shelf={shelf}/></g>
-  for cell in shelf.free_cells() key (cell.column, cell.row) {
+  for cell in shelf.free_cells() if shows_gaps key (cell.column, cell.row) {
     <polygon class="gap" points={hexagon} transform="{center(cell).translation()} scale(0.8)"/>
   }
 }

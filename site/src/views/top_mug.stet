@@ -2,7 +2,7 @@
 import ../geometry { Pose }
 import ../glazes { Decor, Pattern }
 
-const handle_path = "M38 -22 C68 -33 99 -28 99 0 C99 28 68 33 38 22"
+pub const handle_path = "M38 -22 C68 -33 99 -28 99 0 C99 28 68 33 38 22"
 
 pub type Finish = raw | glowing | glazed
 
@@ -31,7 +31,7 @@ pub view TopMug(pose: Pose, decor: Decor, finish: Finish) {
   </g>
 }
 
-view Painting(pattern: Pattern) {
+pub view Painting(pattern: Pattern) {
   match pattern {
     :dots => {
       <circle r="6"/>

@@ -1,0 +1,78 @@
+import test_tabs { BrowserTab, css, open_tab, wait }
+import ./helpers { drawn, fire, twist, twists }
+
+with test_tabs
+
+fn open_with_room() -> BrowserTab {
+  tab = open_tab("/")
+  twist(tab, 3, "counterclockwise")
+  tab
+}
+
+test "the kiln can't be fired without room" {
+  tab = open_with_room()
+  expect tab.is_visible("Add it and fire") and tab.count(css(".room")) == 1
+  tab.click("Undo")
+  expect not tab.is_visible("Add it and fire") and tab.count(css(".room")) == 0
+  tab.press("f")
+  expect tab.count(css(".piece")) == 4 and tab.count(css(".stage-cold")) == 1
+}
+
+test "the last mug goes where its outline was, and the shelf heats and then shows its glazes" {
+  tab = open_with_room()
+  expect tab.attribute(css(".room"), "transform") == "translate(100.0 86.6)"
+  tab.click("Add it and fire")
+  expect drawn(tab, 5) == "translate(100.0 86.6) rotate(0.0)"
+  expect tab.count(css(".finish-raw")) == 5 and tab.is_visible("20 °C")
+  wait(2s)
+  expect tab.count(css(".finish-glowing")) == 5 and tab.is_visible("Firing…")
+  wait(4s)
+  expect tab.count(css(".finish-glazed")) == 5
+  expect tab.is_visible("You made room in 1 twist, and it can't be done in fewer.")
+  expect tab.name_of(css(".outcome .stars")) == "3 of 3 stars"
+}
+
+test "pressing the outline adds the last mug too" {
+  tab = open_with_room()
+  tab.click(css(".room circle"))
+  expect tab.count(css(".piece")) == 5
+}
+
+test "a longer way earns fewer stars" {
+  tab = open_with_room()
+  twist(tab, 3, "clockwise")
+  twist(tab, 3, "counterclockwise")
+  fire(tab)
+  expect tab.is_visible("You made room in 3 twists. It can be done in 1.")
+  expect tab.name_of(css(".outcome .stars")) == "2 of 3 stars"
+}
+
+test "nothing can be moved or added during a firing" {
+  tab = open_with_room()
+  tab.press("f")
+  tab.focus(css("#mug-2"))
+  for key in ["f", "z", "left", "right"] { tab.press(key) }
+  expect tab.count(css(".piece")) == 5 and twists(tab) == "1" and tab.count(css(".knob")) == 0
+}
+
+test "leaving in the middle of a firing puts it out" {
+  tab = open_with_room()
+  tab.click("Add it and fire")
+  wait(2s)
+  tab.click(each("Next shelf", "Play it again"))
+  wait(6s)
+  expect tab.count(css(".stage-cold")) == 1 and tab.count(css(".finish-raw")) == 4
+  expect twists(tab) == "0"
+}
+
+test "the next shelf starts afresh, and a twist there turns a neighbor" {
+  tab = open_with_room()
+  fire(tab)
+  expect tab.is_focused("Next shelf")
+  tab.click("Next shelf")
+  expect tab.texts(css("h2")) == ["Gears"] and tab.is_disabled("Undo")
+  expect drawn(tab, 4) == "translate(150.0 173.2) rotate(300.0)"
+  twist(tab, 2, "clockwise")
+  expect drawn(tab, 2) == "translate(100.0 86.6) rotate(0.0)"
+  expect drawn(tab, 4) == "translate(150.0 173.2) rotate(0.0)"
+}
