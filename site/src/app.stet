@@ -1,10 +1,33 @@
+import icons { Icon }
+import ./game
 import ./keys
 import ./views/bench { Bench }
+import ./views/dresser { Dresser }
 import ./views/kiln { Kiln }
+import ./views/panel { Panel }
+
+type Overlay = dresser
 
 view Page() {
+  var overlay: Overlay? = none
+
   <div class="studio" on.keydown={keys.press(event)}>
-    <header><h1>"Mind the Handles"</h1></header>
-    <main><Kiln/><Bench/></main>
+    <header>
+      <h1>"Mind the Handles"</h1>
+      <button class="ghost" aria-label="Shelves" on.click={@overlay = :dresser}>
+        <Icon name={icons.layout_grid}/><span class="wide-only">"Shelves"</span>
+      </button>
+    </header>
+    <main><Kiln/><Bench on.browse={@overlay = :dresser}/></main>
+    if @overlay is some(:dresser) {
+      <Panel title="Your dresser" on.close={@overlay = none}>
+        <Dresser
+          on.choose={
+            game.play(value)
+            @overlay = none
+          }
+        />
+      </Panel>
+    }
   </div>
 }

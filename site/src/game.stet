@@ -5,12 +5,13 @@ import ./rules/chain { Chain, Jam, Twist }
 import ./rules/hex { Spin }
 import ./rules/levels { Level }
 import ./rules/round { Round }
+import ./saved
 
 // A twist of the selected mug that hasn't been made. The player is weighing it up, and may have
 // dragged it a fraction of the way, or else has just had it refused.
 pub data Attempt { spin: Spin, fraction: F64 = 0.0, was_refused: Bool = false }
 
-pub var level: Level = levels.all[0]
+pub var level: Level = saved.progress.first_unfired() else levels.all[0]
 pub var round = Round(@level.shelf)
 pub var selected: Int? = none
 pub var attempt: Attempt? = none
@@ -81,6 +82,9 @@ pub fn load() {
   if not @round.load() { return }
   @selected = none
   @attempt = none
+
+  // This is saved now, since the player may not stay to watch.
+  saved.record(@level.id, @round.stars(@level.par))
   firing.light()
 }
 

@@ -13,6 +13,13 @@ pub fn LevelId.title(self) -> Text {
   }
 }
 
+// Stars are saved under this, so it must never change.
+pub fn LevelId.saved_name(self) -> Text {
+  match self {
+    :numbered(number) => "{number}"
+  }
+}
+
 // This picks the level's glazes.
 pub fn LevelId.seed(self) -> Int {
   match self {

@@ -21,7 +21,7 @@ fn message() -> Text {
   "Press an arrow, or drag the handle round."
 }
 
-pub view Bench() {
+pub view Bench(on.browse) {
   <section class="bench" aria-label="Bench">
     <hgroup>
       <p class="kicker">{game.level.id.title()}</p>
@@ -33,7 +33,7 @@ pub view Bench() {
       <div><dt>"Par"</dt><dd id="par">{game.level.par}</dd></div>
     </dl>
     if game.round.is_loaded {
-      <Verdict/>
+      <Verdict on.browse={on.browse()}/>
     } else {
       <LastMug/>
       <p id="message" role="status" class.jammed={game.jam is not none}>{message()}</p>

@@ -13,7 +13,7 @@ fn verdict() -> Text {
   "{made}, and it can't be done in fewer."
 }
 
-pub view Verdict() {
+pub view Verdict(on.browse) {
   live is_done = firing.stage == :done
 
   <div class="outcome">
@@ -35,6 +35,8 @@ pub view Verdict() {
       <button class.primary={@is_done} autofocus on.click={game.play(next)}>
         "Next shelf"<Icon name={icons.arrow_right}/>
       </button>
+    } else {
+      <button class.primary={@is_done} autofocus on.click={on.browse()}>"See your dresser"</button>
     }
     <button class="ghost" on.click={game.start_over()}>"Play it again"</button>
   </div>

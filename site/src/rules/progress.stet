@@ -1,0 +1,27 @@
+// The best result on each shelf that has been fired. This is what's saved.
+import json { Json }
+import ./levels { Level, LevelId }
+import ./round { Stars }
+
+pub data Progress { best: Map<Text, Stars> = Map() }
+Progress is Json
+
+// It's 0 for a shelf that hasn't been fired.
+pub fn Progress.stars(self, saved_name: Str) -> Int {
+  if @best.get(saved_name) is some(stars) { stars } else { 0 }
+}
+
+pub fn Progress.record(edit self, saved_name: Str, stars: Stars) {
+  claim @stars(saved_name) == max(stars, (old self).stars(saved_name))
+
+  // Playing one shelf never costs a star on any.
+  claim every name, earned in old @best { @stars(name) >= earned }
+
+  if stars > @stars(saved_name) { @best[saved_name] = stars }
+}
+
+pub fn Progress.stars_on(self, id: LevelId) -> Int { @stars(id.saved_name()) }
+
+pub fn Progress.first_unfired(self) -> Level? {
+  try levels.all.first_where(level => @stars_on(level.id) == 0)
+}

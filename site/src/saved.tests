@@ -1,0 +1,73 @@
+import test_tabs { BrowserTab, css, open_blank_tab, open_tab }
+import ./helpers { fire, twist }
+
+with test_tabs
+
+fn open_with(saved: Str) -> BrowserTab {
+  tab = open_tab("/")
+  tab.store(:local, "progress", saved)
+  tab.reload()
+  tab
+}
+
+fn totals(tab: BrowserTab) -> Text {
+  tab.click("Shelves")
+  text = tab.texts(css("#totals")).join("")
+  tab.click("Close")
+  text
+}
+
+test "stars are saved as soon as the kiln is lit, and a new visit starts at the next shelf" {
+  tab = open_tab("/")
+  expect totals(tab) == "0 of 18 shelves fired, with 0 of 54 stars."
+  twist(tab, 3, "counterclockwise")
+  tab.click("Add it and fire")
+  tab.reload()
+  expect tab.texts(css("h2")) == ["Gears"]
+  expect totals(tab) == "1 of 18 shelves fired, with 3 of 54 stars."
+}
+
+test "the dresser glazes the mugs of the shelves that were fired, and opens any shelf" {
+  tab = open_with(`{"best":{"1":3,"3":1,"4":2}}`)
+  expect tab.texts(css("h2")) == ["Gears"]
+  expect totals(tab) == "3 of 18 shelves fired, with 6 of 54 stars."
+  tab.click("Shelves")
+  expect tab.count(css(".nook .glazed")) == 3 and tab.count(css(".nook .earned")) == 6
+  expect tab.name_of(css(".nook[aria-current=true]")) == "2. Gears, 0 of 3 stars"
+  tab.click("4. Two Steps, 2 of 3 stars")
+  expect tab.texts(css("h2")) == ["Two Steps"] and tab.texts(css("#par")) == ["2"]
+}
+
+test "a worse try doesn't replace a better one" {
+  tab = open_with(`{"best":{"1":3}}`)
+  tab.click("Shelves")
+  tab.click("1. First Firing, 3 of 3 stars")
+  for way in ["counterclockwise", "clockwise", "counterclockwise"] { twist(tab, 3, way) }
+  fire(tab)
+  expect totals(tab) == "1 of 18 shelves fired, with 3 of 54 stars."
+}
+
+test "two tabs keep each other's stars" {
+  (first, second) = (open_tab("/"), open_tab("/"))
+  second.click("Shelves")
+  second.click("2. Gears, 0 of 3 stars")
+  twist(first, 3, "counterclockwise")
+  twist(second, 2, "clockwise")
+  first.click("Add it and fire")
+  second.click("Add it and fire")
+  expect totals(first) == "2 of 18 shelves fired, with 6 of 54 stars."
+}
+
+test "a save that makes no sense is set aside" {
+  tab = open_with(each("nonsense", `{"best":{"1":99}}`))
+  expect totals(tab) == "0 of 18 shelves fired, with 0 of 54 stars."
+}
+
+test "the shortcuts are off while the dresser is open" {
+  tab = open_tab("/")
+  twist(tab, 3, "counterclockwise")
+  tab.click("Shelves")
+  tab.press("z")
+  tab.press("escape")
+  expect tab.texts(css("#twists")) == ["1"]
+}

@@ -1,0 +1,36 @@
+#totals { margin: 0 0 0.75rem; color: var(--muted-foreground) }
+
+.dresser {
+  display: grid;
+  grid-template-columns: repeat(6, 1fr);
+  overflow: hidden;
+  border: 8px solid #7c4f2c;
+  border-radius: 10px;
+  background: #33231b;
+}
+
+.nook { display: grid; grid-template-rows: auto 1fr; gap: 0; height: auto; padding: 0; border-radius: 0; outline-offset: -3px }
+.nook[aria-current="true"], .nook:hover { background: radial-gradient(at 50% 35%, rgb(255 201 94 / 0.4), transparent 70%) }
+
+.stand { display: block; margin-bottom: -3px; padding: 1rem 12% 0 22%; z-index: 1 }
+.unfired { filter: brightness(0.72) }
+
+.tag {
+  display: grid;
+  align-content: center;
+  gap: 0.15rem;
+  height: 100%;
+  padding: 0.35rem 0.2rem;
+  border-top: 5px solid #a9743f;
+  background: #7c4f2c;
+  color: #fff6e6;
+  font-size: 0.8rem;
+  line-height: 1.15;
+  text-align: center;
+  white-space: normal;
+  --faint: #b08c68;
+}
+
+@media (max-width: 46rem) {
+  .dresser { grid-template-columns: repeat(3, 1fr) }
+}

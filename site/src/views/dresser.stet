@@ -1,0 +1,37 @@
+// The dresser, which has the last mug from each shelf, and from which a shelf is chosen.
+import ../game
+import ../glazes
+import ../rules/levels { Level, LevelId }
+import ../saved
+import ./side_mug { SideMug }
+import ./stars { StarRow }
+
+pub view Dresser(on.choose: Level) {
+  live earned = levels.all.map(level => saved.progress.stars_on(level.id))
+
+  <p id="totals">
+    "{@earned.count(stars => stars > 0)} of {@earned.size} shelves fired, "
+    "with {@earned.sum()} of {@earned.size * 3} stars."
+  </p>
+  <div class="dresser">
+    for i, level in levels.all key i {
+      <Nook id={level.id} label="{i + 1}. {level.name}" on.choose={on.choose(level)}/>
+    }
+  </div>
+}
+
+view Nook(id: LevelId, label: Str, on.choose) {
+  live stars = saved.progress.stars_on(id)
+
+  <button
+    class="nook plain"
+    aria-label="{label}, {@stars} of 3 stars"
+    aria-current={game.level.id == id}
+    on.click={on.choose()}
+  >
+    <span class="stand" class.unfired={@stars == 0}>
+      <SideMug decor={glazes.decor(id.seed())} is_glazed={@stars > 0}/>
+    </span>
+    <span class="tag">{label}<StarRow earned={@stars}/></span>
+  </button>
+}
