@@ -5,6 +5,7 @@ import ./rules/chain { Chain, Jam, Twist }
 import ./rules/hex { Spin }
 import ./rules/levels { Level }
 import ./rules/round { Round }
+import ./rules/solver { Answer }
 import ./saved
 
 // A twist of the selected mug that hasn't been made. The player is weighing it up, and may have
@@ -15,6 +16,7 @@ pub var level: Level = saved.progress.first_unfired() else levels.all[0]
 pub var round = Round(@level.shelf)
 pub var selected: Int? = none
 pub var attempt: Attempt? = none
+pub var hint: Answer? = none
 
 pub live shelf = @round.now.shelf
 pub live room = if @round.is_loaded { none } else { @shelf.find_room() }
@@ -27,6 +29,7 @@ pub live outlook: Chain? = match (@selected, @attempt) {
 }
 
 pub live jam: Jam? = @outlook?.jam
+pub live hinted_spin: Spin? = if @hint is some(:way(twists)) { twists[0].spin } else { none }
 pub live is_jammed = @attempt?.was_refused else false
 
 // These count down, so that the last mug's is the one that the level's seed picks.
@@ -42,13 +45,13 @@ pub fn play(next: Level) {
 
 pub fn start_over() {
   @round = Round(@level.shelf)
-  @attempt = none
+  clear_marks()
   firing.put_out()
 }
 
 pub fn select(mug: Int?) {
   if @round.is_loaded { return }
-  if mug != @selected { @attempt = none }
+  if mug != @selected { clear_marks() }
   @selected = mug
 }
 
@@ -65,7 +68,7 @@ pub fn stop_aiming() {
 pub fn twist_selected(spin: Spin) {
   twist = Twist { mug: @selected else return, spin }
   if @round.twist(twist) is none {
-    @attempt = none
+    clear_marks()
   } else {
     @attempt = Attempt { spin, was_refused: true }
     strain()
@@ -74,18 +77,37 @@ pub fn twist_selected(spin: Spin) {
 
 pub fn undo() {
   @round.undo()
-  @attempt = none
+  clear_marks()
+}
+
+// Points out the next twist of a shortest way. Being told of a dead end costs no star.
+pub fn ask_for_hint() {
+  if @round.is_loaded or @room is not none { return }
+  answer = solver.solve(@shelf)
+  clear_marks()
+  if answer is :way(twists) {
+    @round.note_hint()
+    @selected = twists[0].mug
+    aim(twists[0].spin)
+  }
+
+  @hint = answer
 }
 
 // Puts the last mug on the shelf, if there's room, and fires the kiln.
 pub fn load() {
   if not @round.load() { return }
   @selected = none
-  @attempt = none
+  clear_marks()
 
   // This is saved now, since the player may not stay to watch.
   saved.record(@level.id, @round.stars(@level.par))
   firing.light()
+}
+
+fn clear_marks() {
+  @attempt = none
+  @hint = none
 }
 
 // While this runs, the mugs in a jam are drawn pressing against each other.

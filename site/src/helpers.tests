@@ -11,6 +11,19 @@ pub fn twist(tab: BrowserTab, mug: Int, way: Str) {
   wait(1s)
 }
 
+// Opens one of the dresser's shelves, by the start of its label.
+pub fn choose(tab: BrowserTab, label: Str) {
+  tab.click("Shelves")
+  tab.click(css(".nook[aria-label^='{label}']"))
+}
+
+// Asks for a hint, and does what it says.
+pub fn follow_hint(tab: BrowserTab) {
+  tab.click("Hint")
+  is_back = message(tab).contains("counterclockwise")
+  tab.click(if is_back { "Twist counterclockwise" } else { "Twist clockwise" })
+}
+
 // Adds the last mug, and waits for the kiln to cool.
 pub fn fire(tab: BrowserTab) {
   tab.click("Add it and fire")

@@ -3,6 +3,7 @@ path { fill: none; stroke-linecap: round; stroke-linejoin: round }
 .knob { cursor: pointer; animation: appear 0.3s }
 .reach { fill: transparent }
 .face { fill: var(--pick); stroke: #0c3348; stroke-width: 3 }
+.hinted .face { fill: var(--gold); animation: swell 0.6s alternate infinite }
 .knob path { stroke: #0c3348; stroke-width: 4 }
 
 @media (hover: hover) {
@@ -15,4 +16,5 @@ path { fill: none; stroke-linecap: round; stroke-linejoin: round }
 .doomed .casing { stroke: #8d140b }
 .core { stroke: currentColor; stroke-width: 6 }
 
+@keyframes swell { to { scale: 1.2 } }
 @keyframes appear { from, 40% { opacity: 0 } }

@@ -1,25 +1,9 @@
 // The potter's bench beside the kiln, with the score, what to do next and the controls.
 import icons { Icon }
 import ../game
-import ../rules/chain { Cause }
+import ./advice { advice }
 import ./side_mug { SideMug }
 import ./verdict { Verdict }
-
-table jam_message(cause: Cause) -> Str {
-  :off_shelf => "The marked mug would go off the shelf."
-  :two_ways  => "The marked mug would have to move in two ways at once."
-  :same_cell => "The marked mug would end up in the same cell as another."
-}
-
-fn message() -> Text {
-  if game.jam is some(jam) {
-    return "{if game.is_jammed { "Jammed!" } else { "That way jams." }} {jam_message(jam.cause)}"
-  }
-
-  if game.room is not none { return "There's room for one more!" }
-  if game.selected is none { return "Pick a mug to twist." }
-  "Press an arrow, or drag the handle round."
-}
 
 pub view Bench(on.browse) {
   <section class="bench" aria-label="Bench">
@@ -36,7 +20,7 @@ pub view Bench(on.browse) {
       <Verdict on.browse={on.browse()}/>
     } else {
       <LastMug/>
-      <p id="message" role="status" class.jammed={game.jam is not none}>{message()}</p>
+      <p id="message" role="status" class.jammed={game.jam is not none}>{advice()}</p>
       <Controls/>
     }
   </section>
@@ -76,6 +60,9 @@ view Controls() {
     <div class="buttons">
       <button class="ghost" disabled={not game.round.can_undo()} on.click={game.undo()}>
         <Icon name={icons.undo_2}/>"Undo"
+      </button>
+      <button class="ghost" disabled={game.room is not none} on.click={game.ask_for_hint()}>
+        <Icon name={icons.lightbulb}/>"Hint"
       </button>
       <button class="ghost" on.click={game.start_over()}>
         <Icon name={icons.skip_back}/>"Restart"

@@ -10,6 +10,7 @@ fn verdict() -> Text {
   twists = game.round.now.twists
   made = "You made room in {twists.with_noun("twist", "twists")}"
   if twists > game.level.par { return "{made}. It can be done in {game.level.par}." }
+  if game.round.was_hinted { return "{made}. Do it without a hint for the third star." }
   "{made}, and it can't be done in fewer."
 }
 

@@ -1,0 +1,57 @@
+import test_tabs { css, open_tab }
+import ./helpers { choose, fire, follow_hint, message, pick, twist, twists }
+
+with test_tabs
+
+test "a hint points out a twist without making it, and costs the third star" {
+  tab = open_tab("/")
+  tab.click("Hint")
+  expect message(tab) == "Twist the ringed mug counterclockwise. Room is 1 twist away."
+  expect tab.attribute(css("#mug-3"), "aria-pressed") == "true" and twists(tab) == "0"
+  expect tab.count(css(".hinted")) == 1 and tab.count(css(".knob-counterclockwise.hinted")) == 1
+  tab.press("left")
+  expect tab.is_disabled("Hint") and tab.count(css(".hinted")) == 0
+  tab.press("h")
+  fire(tab)
+  expect tab.is_visible("You made room in 1 twist. Do it without a hint for the third star.")
+  expect tab.name_of(css(".outcome .stars")) == "2 of 3 stars"
+
+  tab.click("Play it again")
+  twist(tab, 3, "counterclockwise")
+  fire(tab)
+  expect tab.name_of(css(".outcome .stars")) == "3 of 3 stars"
+}
+
+test "a hint goes when another mug is picked" {
+  tab = open_tab("/")
+  tab.click("Hint")
+  pick(tab, 1)
+  expect message(tab) == "Press an arrow, or drag the handle round."
+  expect tab.count(css(".hinted")) == 0
+}
+
+test "a hint at a dead end says so, and Undo gets out of it" {
+  tab = open_tab("/")
+  choose(tab, "18.")
+  twist(tab, 3, "counterclockwise")
+  tab.click("Hint")
+  expect message(tab) == "There's no way to make room from here. Undo a twist or two."
+  tab.click("Undo")
+  tab.click("Hint")
+  expect message(tab).ends_with("Room is 7 twists away.")
+}
+
+test "following the hints fires every shelf at par" {
+  set_time_limit(120s)
+  tab = open_tab("/")
+  tab.set_frame_rate(4)
+  for level in levels.all {
+    expect tab.texts(css("h2")) == [level.name]
+    for _ in 0..level.par { follow_hint(tab) }
+    expect twists(tab) == "{level.par}"
+    tab.click("Add it and fire")
+    tab.click(if levels.after(level.id) is none { "See your dresser" } else { "Next shelf" })
+  }
+
+  expect tab.texts(css("#totals")) == ["18 of 18 shelves fired, with 36 of 54 stars."]
+}

@@ -1,0 +1,32 @@
+// The line on the bench that says what has happened, or what to do next.
+import ../game
+import ../rules/chain { Cause }
+import ../rules/solver { Answer }
+
+table jam_message(cause: Cause) -> Str {
+  :off_shelf => "The marked mug would go off the shelf."
+  :two_ways  => "The marked mug would have to move in two ways at once."
+  :same_cell => "The marked mug would end up in the same cell as another."
+}
+
+fn hint_message(answer: Answer) -> Text {
+  match answer {
+    :way(twists) => {
+      (first, left) = (twists[0], twists.size.with_noun("twist", "twists"))
+      "Twist the ringed mug {first.spin.name}. Room is {left} away."
+    }
+    :dead_end => "There's no way to make room from here. Undo a twist or two."
+    :gave_up => "No short way was found from here. Undo a twist or two."
+  }
+}
+
+pub fn advice() -> Text {
+  if game.jam is some(jam) {
+    return "{if game.is_jammed { "Jammed!" } else { "That way jams." }} {jam_message(jam.cause)}"
+  }
+
+  if game.hint is some(answer) { return hint_message(answer) }
+  if game.room is not none { return "There's room for one more!" }
+  if game.selected is none { return "Pick a mug to twist." }
+  "Press an arrow, or drag the handle round."
+}
