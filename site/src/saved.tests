@@ -1,5 +1,5 @@
-import test_tabs { BrowserTab, css, open_blank_tab, open_tab }
-import ./helpers { fire, twist }
+import test_tabs { BrowserTab, css, open_blank_tab, open_tab, wait }
+import ./helpers { choose, fire, follow_hint, twist }
 
 with test_tabs
 
@@ -70,4 +70,20 @@ test "the shortcuts are off while the dresser is open" {
   tab.press("z")
   tab.press("escape")
   expect tab.texts(css("#twists")) == ["1"]
+}
+
+test "today's shelf can be fired, and is yesterday's a day later" {
+  tab = open_tab("/")
+  tab.set_frame_rate(4)
+  choose(tab, "Today")
+  title = tab.texts(css(".kicker"))
+  par = tab.texts(css("#par"))[0].to_int() else panic("par is a number")
+  for _ in 0..par { follow_hint(tab) }
+  fire(tab)
+  wait(24h)
+  expect totals(tab) == "0 of 18 shelves fired, with 0 of 54 stars."
+  tab.click("See your dresser")
+  expect tab.is_visible("Today, 0 of 3 stars")
+  tab.click("Yesterday, 2 of 3 stars")
+  expect tab.texts(css(".kicker")) == title
 }

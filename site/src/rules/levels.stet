@@ -1,8 +1,9 @@
 // The shelves to play, from the easiest to the hardest. picture.stet explains the drawings.
+import time { Date }
 import ./picture { shelf_of }
 import ./shelf { Shelf }
 
-pub type LevelId = numbered(Int)
+pub type LevelId = numbered(Int) | daily(Date)
 
 // `par` is the fewest twists that make room.
 pub data Level { id: LevelId, name: Text, note: Text, par: Int, shelf: Shelf }
@@ -10,6 +11,7 @@ pub data Level { id: LevelId, name: Text, note: Text, par: Int, shelf: Shelf }
 pub fn LevelId.title(self) -> Text {
   match self {
     :numbered(number) => "Shelf {number}"
+    :daily(date) => "Shelf for {date}"
   }
 }
 
@@ -17,6 +19,7 @@ pub fn LevelId.title(self) -> Text {
 pub fn LevelId.saved_name(self) -> Text {
   match self {
     :numbered(number) => "{number}"
+    :daily(date) => "{date}"
   }
 }
 
@@ -24,6 +27,7 @@ pub fn LevelId.saved_name(self) -> Text {
 pub fn LevelId.seed(self) -> Int {
   match self {
     :numbered(number) => number
+    :daily(date) => date.day_number()
   }
 }
 

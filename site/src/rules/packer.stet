@@ -22,3 +22,16 @@ pub fn fill(edit shelf: Shelf, edit rng: Rng) {
   rng.shuffle(edit places)
   for mug in places { _ = shelf.add(mug) }
 }
+
+// Takes off the mugs around one cell, and fills the shelf again.
+pub fn repack_patch(shelf: Shelf, edit rng: Rng) -> Shelf {
+  middle = shelf.cells[rng.below(shelf.cells.size)]
+  patch = Direction.all.map(direction => middle.step(direction))
+  var repacked = Shelf(shelf.cells)
+  for mug in shelf.mugs {
+    if not patch.any(cell => mug.covers(cell)) { _ = repacked.add(mug) }
+  }
+
+  fill(edit repacked, edit rng)
+  repacked
+}

@@ -1,4 +1,5 @@
 #totals { margin: 0 0 0.75rem; color: var(--muted-foreground) }
+h3 { margin: 0.9rem 0 0.4rem; font: 700 1.15rem var(--font-heading) }
 
 .dresser {
   display: grid;
@@ -12,7 +13,7 @@
 .nook { display: grid; grid-template-rows: auto 1fr; gap: 0; height: auto; padding: 0; border-radius: 0; outline-offset: -3px }
 .nook[aria-current="true"], .nook:hover { background: radial-gradient(at 50% 35%, rgb(255 201 94 / 0.4), transparent 70%) }
 
-.stand { display: block; margin-bottom: -3px; padding: 1rem 12% 0 22%; z-index: 1 }
+.stand { display: block; margin-bottom: -3px; padding: 0.7rem 14% 0 24%; z-index: 1 }
 .unfired { filter: brightness(0.72) }
 
 .tag {

@@ -1,12 +1,19 @@
 // The dresser, which has the last mug from each shelf, and from which a shelf is chosen.
+import locale
 import ../game
 import ../glazes
+import ../rules/daily
 import ../rules/levels { Level, LevelId }
 import ../saved
 import ./side_mug { SideMug }
 import ./stars { StarRow }
 
+// This fills one row of the dresser.
+const days_offered = 6
+
 pub view Dresser(on.choose: Level) {
+  var today = locale.local_date(Clock.now())
+
   live earned = levels.all.map(level => saved.progress.stars_on(level.id))
 
   <p id="totals">
@@ -18,6 +25,19 @@ pub view Dresser(on.choose: Level) {
       <Nook id={level.id} label="{i + 1}. {level.name}" on.choose={on.choose(level)}/>
     }
   </div>
+  <h3>"Daily firings"</h3>
+  <div class="dresser">
+    for ago in 0..days_offered {
+      date = @today?.plus_days(-ago) else continue
+      <Nook id={:daily(date)} label={day_label(ago)} on.choose={on.choose(daily.level(date))}/>
+    }
+  </div>
+}
+
+table day_label(ago: Int) -> Text {
+  0    => "Today"
+  1    => "Yesterday"
+  else => "{ago} days ago"
 }
 
 view Nook(id: LevelId, label: Str, on.choose) {
