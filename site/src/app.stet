@@ -3,10 +3,11 @@ import ./game
 import ./keys
 import ./views/bench { Bench }
 import ./views/dresser { Dresser }
+import ./views/help { Help }
 import ./views/kiln { Kiln }
 import ./views/panel { Panel }
 
-type Overlay = dresser
+type Overlay = dresser | help
 
 view Page() {
   var overlay: Overlay? = none
@@ -16,6 +17,9 @@ view Page() {
       <h1>"Mind the Handles"</h1>
       <button class="ghost" aria-label="Shelves" on.click={@overlay = :dresser}>
         <Icon name={icons.layout_grid}/><span class="wide-only">"Shelves"</span>
+      </button>
+      <button class="ghost" aria-label="How to play" on.click={@overlay = :help}>
+        <Icon name={icons.circle_help}/><span class="wide-only">"How to play"</span>
       </button>
     </header>
     <main><Kiln/><Bench on.browse={@overlay = :dresser}/></main>
@@ -28,6 +32,8 @@ view Page() {
           }
         />
       </Panel>
+    } else if @overlay is some(:help) {
+      <Panel title="How to play" on.close={@overlay = none}><Help/></Panel>
     }
   </div>
 }

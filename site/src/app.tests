@@ -1,5 +1,5 @@
 import test_tabs { css, open_tab, wait }
-import ./helpers { drawn, message, pick, twist, twists }
+import ./helpers { choose, drawn, message, pick, twist, twists }
 
 with test_tabs
 
@@ -69,4 +69,25 @@ test "the keys twist the mug that has the focus, once for each press" {
   expect twists(tab) == "1"
   tab.press("r")
   expect twists(tab) == "0"
+}
+
+test "the help's diagrams show two turns, a line of shoves and a jam" {
+  tab = open_tab("/")
+  tab.click("How to play")
+  counts = [1, 2, 3].map(
+    lesson => [".turn", ".slide", ".doomed"].map(
+      part => tab.count(css("figure:nth-child({lesson}) {part}"))
+    )
+  )
+  expect counts == [[2, 0, 0], [1, 2, 0], [1, 2, 1]]
+}
+
+test "on a phone, the largest shelf and its controls fit on one screen" {
+  tab = open_tab("/")
+  tab.resize(375, 667)
+  choose(tab, "18.")
+  expect not tab.overflows_horizontally(css("html"))
+  undo = tab.bounding_box("Undo")
+  expect undo.y + undo.height <= 667.0
+  expect tab.bounding_box(css("#shelf")).height >= 300.0
 }

@@ -52,4 +52,38 @@ dd { margin: 0; font: 700 2.2rem / 1.1 var(--font-heading); font-variant-numeric
 .buttons { display: flex; gap: 0.5rem }
 .buttons button { flex: 1; min-height: 2.75rem; padding-inline: 0.25rem }
 .twisters button { min-height: 3.25rem }
+.twisters button:enabled { background: var(--pick); color: #0c3348 }
+.twisters button:enabled:hover { filter: brightness(1.08) }
 .twisters :global(svg) { width: 1.6rem; height: 1.6rem }
+
+@media (max-height: 44rem) {
+  .bench { gap: 0.6rem; padding-block: 1rem }
+  .waiting { display: none }
+}
+
+@media (max-width: 50rem) {
+  .bench {
+    position: relative;
+    justify-content: space-between;
+    gap: 0.4rem;
+    min-height: 16.5rem;
+    padding: 0.75rem 1rem;
+  }
+
+  h2 { margin-block: 0 0.3rem; font-size: 1.4rem }
+  .note { min-height: 2lh; font-size: 0.875rem; line-height: 1.3 }
+  .tally { position: absolute; top: 0.75rem; right: 0.4rem }
+  .tally div { flex: none; padding-inline: 0.6rem }
+  dd { font-size: 1.4rem }
+  #message { min-height: 3.25rem; padding-block: 0.25rem; font-size: 0.875rem; line-height: 1.25 }
+
+  /* The last mug isn't drawn here, and its button takes the place of the message. */
+  .last-mug:not(.eager), .waiting { display: none }
+  .last-mug { flex: none; justify-items: stretch }
+  .last-mug > :last-child { min-height: 3.25rem }
+  .eager + #message:not(.jammed) { position: absolute; opacity: 0; pointer-events: none }
+
+  .controls { gap: 0.15rem }
+  .twisters button { min-height: 2.75rem }
+  .buttons .ghost { min-height: 2.5rem }
+}

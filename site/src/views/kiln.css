@@ -1,5 +1,6 @@
 .kiln {
   position: relative;
+  max-height: calc(100dvh - 1rem);
   overflow: hidden;
   border-radius: 24px;
   background: url(/bricks.svg) center, #2a1711;

@@ -13,3 +13,11 @@
 .onward button { min-height: 2.75rem }
 
 @keyframes unveil { from { scale: 0.4; opacity: 0 } 65% { scale: 1.08 } }
+
+@media (max-width: 50rem) {
+  .outcome { grid-auto-flow: column; align-items: center; gap: 0.5em; font-size: 1.75rem }
+  .gauge { width: 8rem }
+  .prize { width: 2.4em }
+  #verdict { margin: 0; font-size: 0.9rem; line-height: 1.25 }
+  .onward { grid-template-columns: 2fr 1fr; margin-top: 0.25rem }
+}
