@@ -1,6 +1,7 @@
 import icons { Icon }
 import ./game
 import ./keys
+import ./saved
 import ./views/bench { Bench }
 import ./views/dresser { Dresser }
 import ./views/help { Help }
@@ -20,6 +21,14 @@ view Page() {
       </button>
       <button class="ghost" aria-label="How to play" on.click={@overlay = :help}>
         <Icon name={icons.circle_help}/><span class="wide-only">"How to play"</span>
+      </button>
+      <button
+        class="ghost icon"
+        aria-label="Sound"
+        aria-pressed={saved.has_sound}
+        on.click={saved.toggle_sound()}
+      >
+        <Icon name={if saved.has_sound { icons.volume_2 } else { icons.volume_x }}/>
       </button>
     </header>
     <main><Kiln/><Bench on.browse={@overlay = :dresser}/></main>

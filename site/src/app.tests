@@ -1,10 +1,10 @@
-import test_tabs { css, open_tab, wait }
-import ./helpers { choose, drawn, message, pick, twist, twists }
+import test_tabs { css, wait }
+import ./helpers { choose, drawn, message, open_game, pick, twist, twists }
 
 with test_tabs
 
 test "the first shelf is drawn with its mugs and its gaps where they belong" {
-  tab = open_tab("/")
+  tab = open_game()
   expect tab.count(css(".piece")) == 4
   expect drawn(tab, 3) == "translate(300.0 86.6) rotate(180.0)"
   expect tab.count(css(".gap")) == 2
@@ -13,7 +13,7 @@ test "the first shelf is drawn with its mugs and its gaps where they belong" {
 }
 
 test "a twist swings the handle, moves the gap and is counted" {
-  tab = open_tab("/")
+  tab = open_game()
   expect message(tab) == "Pick a mug to twist." and tab.is_disabled("Twist clockwise")
   twist(tab, 3, "counterclockwise")
   expect drawn(tab, 3) == "translate(300.0 86.6) rotate(120.0)"
@@ -23,7 +23,7 @@ test "a twist swings the handle, moves the gap and is counted" {
 }
 
 test "a jam moves nothing, costs nothing, and marks the mug that caused it" {
-  tab = open_tab("/")
+  tab = open_game()
   before = List.filled_by(4, i => drawn(tab, i + 1))
 
   // The third mug's handle turns the first one's, which has nowhere to go.
@@ -38,7 +38,7 @@ test "a jam moves nothing, costs nothing, and marks the mug that caused it" {
 }
 
 test "Undo takes back one twist, and Restart all of them" {
-  tab = open_tab("/")
+  tab = open_game()
   twist(tab, 3, "counterclockwise")
   twist(tab, 2, "clockwise")
   expect twists(tab) == "2" and drawn(tab, 2) == "translate(0.0 86.6) rotate(0.0)"
@@ -53,7 +53,7 @@ test "Undo takes back one twist, and Restart all of them" {
 }
 
 test "the keys twist the mug that has the focus, once for each press" {
-  tab = open_tab("/")
+  tab = open_game()
   tab.press("left")
   expect twists(tab) == "0"
   tab.focus(css("#mug-2"))
@@ -72,7 +72,7 @@ test "the keys twist the mug that has the focus, once for each press" {
 }
 
 test "the help's diagrams show two turns, a line of shoves and a jam" {
-  tab = open_tab("/")
+  tab = open_game()
   tab.click("How to play")
   counts = [1, 2, 3].map(
     lesson => [".turn", ".slide", ".doomed"].map(
@@ -83,7 +83,7 @@ test "the help's diagrams show two turns, a line of shoves and a jam" {
 }
 
 test "on a phone, the largest shelf and its controls fit on one screen" {
-  tab = open_tab("/")
+  tab = open_game()
   tab.resize(375, 667)
   choose(tab, "18.")
   expect not tab.overflows_horizontally(css("html"))

@@ -1,7 +1,7 @@
 // On the first shelf, the third mug's body is at (300, 87) and its handle is at (200, 87). The
 // handle can swing down to (250, 173), and jams if it swings up.
-import test_tabs { BrowserTab, css, open_tab, wait }
-import ./helpers { drawn, message, twists }
+import test_tabs { BrowserTab, css, wait }
+import ./helpers { drawn, message, open_game, twists }
 
 with test_tabs
 
@@ -22,7 +22,7 @@ fn let_go(tab: BrowserTab) {
 }
 
 test "a mug follows a drag, and is twisted when it's let go" {
-  tab = open_tab("/")
+  tab = open_game()
   pull_handle(tab, 229.3, 157.3)
   expect drawn(tab, 3) != untwisted and drawn(tab, 3) != twisted and twists(tab) == "0"
   let_go(tab)
@@ -30,7 +30,7 @@ test "a mug follows a drag, and is twisted when it's let go" {
 }
 
 test "a short drag springs back" {
-  tab = open_tab("/")
+  tab = open_game()
   pull_handle(tab, 204.0, 113.0)
   expect drawn(tab, 3) != untwisted
   let_go(tab)
@@ -38,7 +38,7 @@ test "a short drag springs back" {
 }
 
 test "a drag into a jam gives a little, and is refused" {
-  tab = open_tab("/")
+  tab = open_game()
   pull_handle(tab, 250.0, 0.0)
   expect drawn(tab, 3) == "translate(300.0 86.6) rotate(192.0)"
   let_go(tab)
@@ -47,7 +47,7 @@ test "a drag into a jam gives a little, and is refused" {
 }
 
 test "a drag is dropped if a key moves the mug meanwhile" {
-  tab = open_tab("/")
+  tab = open_game()
   pull_handle(tab, 250.0, 173.0)
   tab.press("left")
   let_go(tab)
@@ -55,7 +55,7 @@ test "a drag is dropped if a key moves the mug meanwhile" {
 }
 
 test "a touch that's canceled twists nothing, and the next one works" {
-  tab = open_tab("/")
+  tab = open_game()
   tab.finger_down(board, 200.0, 87.0)
   tab.finger_move(board, 250.0, 173.0)
   tab.cancel_touch()
@@ -73,7 +73,7 @@ test "a touch that's canceled twists nothing, and the next one works" {
 }
 
 test "pressing a gap lets go of the selected mug" {
-  tab = open_tab("/")
+  tab = open_game()
   pull_handle(tab, 200.0, 87.0)
   let_go(tab)
   expect tab.count(css(".knob")) == 2

@@ -1,4 +1,5 @@
 // The firing that's played once the last mug is on the shelf.
+import ./sound
 
 pub type Stage = cold | loading | heating | cooling | done
 
@@ -10,14 +11,16 @@ pub var stage = Stage.cold
 pub var temperature = room_temperature
 
 // The transitions in kiln.css and top_mug.css are timed to fit these stages.
-pub action light() {
+pub action light(mugs: Int) {
   restart if running
 
   @stage = :loading
   await sleep(700ms)
+  sound.clink(1)
   @stage = :heating
   await ramp_to(peak_temperature, 2500ms)
   @stage = :cooling
+  sound.ping(mugs)
   await ramp_to(room_temperature, 2000ms)
   @stage = :done
 }

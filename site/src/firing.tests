@@ -1,10 +1,10 @@
-import test_tabs { BrowserTab, css, open_tab, wait }
-import ./helpers { drawn, fire, twist, twists }
+import test_tabs { BrowserTab, css, wait }
+import ./helpers { drawn, fire, open_game, twist, twists }
 
 with test_tabs
 
 fn open_with_room() -> BrowserTab {
-  tab = open_tab("/")
+  tab = open_game()
   twist(tab, 3, "counterclockwise")
   tab
 }

@@ -7,6 +7,7 @@ import ./rules/levels { Level }
 import ./rules/round { Round }
 import ./rules/solver { Answer }
 import ./saved
+import ./sound
 
 // A twist of the selected mug that hasn't been made. The player is weighing it up, and may have
 // dragged it a fraction of the way, or else has just had it refused.
@@ -67,11 +68,14 @@ pub fn stop_aiming() {
 
 pub fn twist_selected(spin: Spin) {
   twist = Twist { mug: @selected else return, spin }
+  moving = chain.follow(@shelf, twist).motions.count(motion => motion != :still)
   if @round.twist(twist) is none {
     clear_marks()
+    sound.clink(moving)
   } else {
     @attempt = Attempt { spin, was_refused: true }
     strain()
+    sound.knock()
   }
 }
 
@@ -102,7 +106,7 @@ pub fn load() {
 
   // This is saved now, since the player may not stay to watch.
   saved.record(@level.id, @round.stars(@level.par))
-  firing.light()
+  firing.light(@shelf.mugs.size)
 }
 
 fn clear_marks() {

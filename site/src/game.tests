@@ -1,10 +1,10 @@
-import test_tabs { css, open_tab }
-import ./helpers { choose, fire, follow_hint, message, pick, twist, twists }
+import test_tabs { css }
+import ./helpers { choose, fire, follow_hint, message, open_game, pick, twist, twists }
 
 with test_tabs
 
 test "a hint points out a twist without making it, and costs the third star" {
-  tab = open_tab("/")
+  tab = open_game()
   tab.click("Hint")
   expect message(tab) == "Twist the ringed mug counterclockwise. Room is 1 twist away."
   expect tab.attribute(css("#mug-3"), "aria-pressed") == "true" and twists(tab) == "0"
@@ -23,7 +23,7 @@ test "a hint points out a twist without making it, and costs the third star" {
 }
 
 test "a hint goes when another mug is picked" {
-  tab = open_tab("/")
+  tab = open_game()
   tab.click("Hint")
   pick(tab, 1)
   expect message(tab) == "Press an arrow, or drag the handle round."
@@ -31,7 +31,7 @@ test "a hint goes when another mug is picked" {
 }
 
 test "a hint at a dead end says so, and Undo gets out of it" {
-  tab = open_tab("/")
+  tab = open_game()
   choose(tab, "18.")
   twist(tab, 3, "counterclockwise")
   tab.click("Hint")
@@ -43,7 +43,7 @@ test "a hint at a dead end says so, and Undo gets out of it" {
 
 test "following the hints fires every shelf at par" {
   set_time_limit(120s)
-  tab = open_tab("/")
+  tab = open_game()
   tab.set_frame_rate(4)
   for level in levels.all {
     expect tab.texts(css("h2")) == [level.name]

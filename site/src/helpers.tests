@@ -1,7 +1,14 @@
 // Steps and questions that the page's tests share. Mugs count from 1, as their labels do.
-import test_tabs { BrowserTab, css, wait }
+import test_tabs { BrowserTab, css, open_tab, wait }
 
-// This uses the focus, because a pointer on the shelf needs a real browser, which is much slower.
+// The sound is turned off, because it needs a real browser, which is much slower.
+pub fn open_game() -> BrowserTab {
+  tab = open_tab("/")
+  tab.store(:local, "sound", "false")
+  tab
+}
+
+// This uses the focus, because a pointer on the shelf needs a real browser too.
 pub fn pick(tab: BrowserTab, mug: Int) { tab.focus(css("#mug-{mug}")) }
 
 // The way is "clockwise" or "counterclockwise".

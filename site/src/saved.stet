@@ -4,8 +4,14 @@ import ./rules/levels { LevelId }
 import ./rules/progress { Progress }
 import ./rules/round { Stars }
 
-live slot = storage.slot("progress", Progress {})
+live progress_slot = storage.slot("progress", Progress {})
+live sound_slot = storage.slot("sound", true)
 
-pub live progress = @slot.value
+pub live progress = @progress_slot.value
+pub live has_sound = @sound_slot.value
 
-pub fn record(id: LevelId, stars: Stars) { @slot.change(it => it.record(id.saved_name(), stars)) }
+pub fn record(id: LevelId, stars: Stars) {
+  @progress_slot.change(it => it.record(id.saved_name(), stars))
+}
+
+pub fn toggle_sound() { @sound_slot.set(not @has_sound) }

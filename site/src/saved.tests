@@ -1,10 +1,10 @@
-import test_tabs { BrowserTab, css, open_blank_tab, open_tab, wait }
-import ./helpers { choose, fire, follow_hint, twist }
+import test_tabs { BrowserTab, css, wait }
+import ./helpers { choose, fire, follow_hint, open_game, twist }
 
 with test_tabs
 
 fn open_with(saved: Str) -> BrowserTab {
-  tab = open_tab("/")
+  tab = open_game()
   tab.store(:local, "progress", saved)
   tab.reload()
   tab
@@ -18,7 +18,7 @@ fn totals(tab: BrowserTab) -> Text {
 }
 
 test "stars are saved as soon as the kiln is lit, and a new visit starts at the next shelf" {
-  tab = open_tab("/")
+  tab = open_game()
   expect totals(tab) == "0 of 18 shelves fired, with 0 of 54 stars."
   twist(tab, 3, "counterclockwise")
   tab.click("Add it and fire")
@@ -48,7 +48,7 @@ test "a worse try doesn't replace a better one" {
 }
 
 test "two tabs keep each other's stars" {
-  (first, second) = (open_tab("/"), open_tab("/"))
+  (first, second) = (open_game(), open_game())
   second.click("Shelves")
   second.click("2. Gears, 0 of 3 stars")
   twist(first, 3, "counterclockwise")
@@ -64,7 +64,7 @@ test "a save that makes no sense is set aside" {
 }
 
 test "the shortcuts are off while the dresser is open" {
-  tab = open_tab("/")
+  tab = open_game()
   twist(tab, 3, "counterclockwise")
   tab.click("Shelves")
   tab.press("z")
@@ -73,7 +73,7 @@ test "the shortcuts are off while the dresser is open" {
 }
 
 test "today's shelf can be fired, and is yesterday's a day later" {
-  tab = open_tab("/")
+  tab = open_game()
   tab.set_frame_rate(4)
   choose(tab, "Today")
   title = tab.texts(css(".kicker"))

@@ -1,10 +1,10 @@
-import test_tabs { css, open_tab, wait }
-import ../helpers { drawn, message, twists }
+import test_tabs { css, wait }
+import ../helpers { drawn, message, open_game, twists }
 
 with test_tabs
 
 test "pointing at a knob shows what it would do, and pressing it does that" {
-  tab = open_tab("/")
+  tab = open_game()
   tab.click(css("#mug-3 .hollow"))
   tab.hover(css(".knob-counterclockwise"))
   expect tab.count(css(".forecast g")) == 1 and tab.count(css(".doomed")) == 0
@@ -17,7 +17,7 @@ test "pointing at a knob shows what it would do, and pressing it does that" {
 }
 
 test "a jam is foretold while it's pointed at, and stays marked once it's tried" {
-  tab = open_tab("/")
+  tab = open_game()
   tab.click(css("#mug-3 .hollow"))
   tab.hover(css(".knob-clockwise"))
   expect message(tab) == "That way jams. The marked mug would go off the shelf."
@@ -32,7 +32,7 @@ test "a jam is foretold while it's pointed at, and stays marked once it's tried"
 }
 
 test "a double click on a knob is one twist" {
-  tab = open_tab("/")
+  tab = open_game()
   tab.click(css("#mug-3 .hollow"))
   tab.double_click(css(".knob-counterclockwise"))
   expect twists(tab) == "1" and tab.count(css(".culprit")) == 0
