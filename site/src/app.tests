@@ -91,3 +91,29 @@ test "on a phone, the largest shelf and its controls fit on one screen" {
   expect undo.y + undo.height <= 667.0
   expect tab.bounding_box(css("#shelf")).height >= 300.0
 }
+
+test "a line of mugs is drawn where it's shoved to" {
+  tab = open_game()
+  choose(tab, "5.")
+  twist(tab, 2, "counterclockwise")
+  pick(tab, 4)
+  tab.click("Hint")
+  expect tab.count(css(".forecast .slide")) == 2
+  twist(tab, 4, "clockwise")
+
+  // The second and third mugs began at 100 and 300, and each has gone one cell to the right.
+  expect List.filled_by(5, i => drawn(tab, i + 1)) == [
+    "translate(350.0 0.0) rotate(180.0)",
+    "translate(200.0 86.6) rotate(240.0)",
+    "translate(400.0 86.6) rotate(180.0)",
+    "translate(50.0 173.2) rotate(300.0)",
+    "translate(350.0 173.2) rotate(180.0)",
+  ]
+}
+
+test "pressing things at random breaks nothing" {
+  set_time_limit(120s)
+  tab = open_game()
+  tab.set_frame_rate(4)
+  tab.run_random_steps(80)
+}

@@ -30,6 +30,15 @@ test "a hint goes when another mug is picked" {
   expect tab.count(css(".hinted")) == 0
 }
 
+test "Enter picks the focused mug again after a hint has picked another" {
+  tab = open_game()
+  pick(tab, 2)
+  tab.press("h")
+  expect tab.attribute(css("#mug-2"), "aria-pressed") == "false"
+  tab.press("enter")
+  expect tab.attribute(css("#mug-2"), "aria-pressed") == "true"
+}
+
 test "a hint at a dead end says so, and Undo gets out of it" {
   tab = open_game()
   choose(tab, "18.")

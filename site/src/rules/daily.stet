@@ -24,9 +24,9 @@ pub fn level(date: Date) -> Level {
   claim result.par >= least_par
 
   var rng = random.new(date.day_number())
-  cells = packer.outline(outlines[rng.below(outlines.size)])
+  empty = Shelf(packer.outline(outlines[rng.below(outlines.size)]))
   loop {
-    (shelf, par) = climb(Shelf(cells), edit rng)
+    (shelf, par) = climb(empty, edit rng)
     if par < least_par { continue }
     return Level {
       id: :daily(date),

@@ -19,6 +19,7 @@ view Knob(spin: Spin) {
   <g transform="scale(1 {spin.sign}) translate(98 58) rotate(120)">
     <g
       class="knob knob-{spin.name}"
+      role="presentation"
       class.hinted={game.hinted_spin == spin}
       on.pointerdown={event.stop_propagation()}
       on.mousedown.prevent={}

@@ -3,7 +3,8 @@
 .last { transform-box: fill-box; transform-origin: center; animation: set-down 0.5s ease-in }
 
 .ring { fill: none; stroke: #fff; stroke-width: 5; opacity: 0; transition: opacity 0.15s }
-.piece[aria-pressed="true"] .ring, .piece:focus-visible .ring { stroke: var(--pick); stroke-width: 7; opacity: 1 }
+.piece:focus-visible:not([aria-pressed="true"]) .ring { stroke-dasharray: 3 8; opacity: 1 }
+.piece[aria-pressed="true"] .ring { stroke: var(--pick); stroke-width: 7; opacity: 1 }
 
 @media (hover: hover) {
   .piece:hover .ring { opacity: 1 }

@@ -45,6 +45,8 @@ pub view Piece(number: Int, mug: Mug, target: Pose) {
     aria-pressed={game.selected == number}
     on.focus={game.select(number)}
     on.click={game.select(number)}
+    on.keydown.enter={game.select(number)}
+    on.keydown.space.prevent={game.select(number)}
   >
     <TopMug pose={@pose} decor={game.decor_of(number)} finish={finish_at(firing.stage)}/>
     <g transform={@pose.at.translation()}>

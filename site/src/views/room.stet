@@ -10,7 +10,7 @@ pub view Room(mug: Mug) {
 
   <g
     class="room"
-    aria-hidden="true"
+    role="presentation"
     transform={pose.at.translation()}
     on.pointerdown={event.stop_propagation()}
     on.click={game.load()}
