@@ -28,7 +28,7 @@ pub fn follow(shelf: Shelf, twist: Twist) -> Chain {
   var motions = List.filled(count, Motion.still), is_done = List.filled(count, false)
   motions[twist.mug] = :turn(twist.spin)
   loop {
-    invariant motions.size == count and is_done.size == count
+    // Nothing moves without a cause, and each mug that's done has a clear path on the shelf.
     invariant motions[twist.mug] == :turn(twist.spin) and are_all_pushed(shelf, motions, twist.mug)
     invariant every i in 0..count {
       if is_done[i] {
@@ -83,6 +83,7 @@ fn pass_on(shelf: Shelf, pusher: Int, edit motions: List<Motion>) -> Jam? {
   if not shelf.holds(mug.after(motion)) { return Jam { mug: pusher, cause: :off_shelf } }
 
   for i, other in shelf.mugs {
+    // A mug that was already moving keeps its motion.
     invariant only_adds_pushes(shelf, pusher, old motions, motions)
     invariant every j in 0..i { j == pusher or obeys(shelf, motions, pusher, j) }
 

@@ -12,6 +12,19 @@ pub type Shelf { pub readonly cells: List<Cell>, pub readonly mugs: List<Mug> }
     every j, b in @mugs { i == j or not a.overlaps(b) }
   }
 
+// This spells out the rule above without `overlaps`, which the code uses too.
+pub proof fn no_cell_is_shared(shelf: Shelf, i: Int, j: Int) {
+  require 0 <= i < j < shelf.mugs.size
+
+  spec a = shelf.mugs[i]
+  spec b = shelf.mugs[j]
+  claim a.body != a.handle() and b.body != b.handle()
+  claim a.body != b.body
+    and a.body != b.handle()
+    and a.handle() != b.body
+    and a.handle() != b.handle()
+}
+
 pub fn Shelf.new(take cells: List<Cell>) -> Shelf { Shelf { cells, mugs: [] } }
 
 pub fn Shelf.holds(self, mug: Mug) -> Bool { @cells.has(mug.body) and @cells.has(mug.handle()) }
