@@ -41,7 +41,7 @@ pub const all: List<Level> = [
   Level {
     id: :numbered(1),
     name: "First Firing",
-    note: "Two free cells side by side are room for a mug. Swing one handle out of the way.",
+    note: "A mug needs two gold cells, side by side. Swing one handle out of the way.",
     par: 1,
     shelf: shelf_of("""
        + → +
