@@ -76,3 +76,14 @@ test "the next shelf starts afresh, and a twist there turns a neighbor" {
   expect drawn(tab, 2) == "translate(100.0 86.6) rotate(0.0)"
   expect drawn(tab, 4) == "translate(150.0 173.2) rotate(0.0)"
 }
+
+test "the last mug has one glaze on the bench, on the shelf and in the dresser" {
+  saffron = "#ffb917"
+  tab = open_with_room()
+  expect tab.count(css(".waiting svg[style*='{saffron}']")) == 1
+  fire(tab)
+  tab.click("Shelves")
+  for mug in ["#mug-5 .pot", ".prize svg", ".nook .glazed"] {
+    expect tab.count(css("{mug}[style*='{saffron}']")) == 1
+  }
+}

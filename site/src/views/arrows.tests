@@ -1,5 +1,5 @@
 import test_tabs { css, wait }
-import ../helpers { drawn, message, open_game, twists }
+import ../helpers { choose, drawn, message, open_game, pick, twist, twists }
 
 with test_tabs
 
@@ -36,4 +36,26 @@ test "a double click on a knob is one twist" {
   tab.click(css("#mug-3 .hollow"))
   tab.double_click(css(".knob-counterclockwise"))
   expect twists(tab) == "1" and tab.count(css(".culprit")) == 0
+}
+
+test "each knob is on the side that it swings the handle to" {
+  tab = open_game()
+
+  // This handle points left, so clockwise is up.
+  pick(tab, 3)
+  up = tab.bounding_box(css(".knob-clockwise"))
+  down = tab.bounding_box(css(".knob-counterclockwise"))
+  expect up.y + up.height < down.y
+}
+
+test "a mug that would move in two ways is marked, and has an arrow for each" {
+  tab = open_game()
+  choose(tab, "4.")
+
+  // The first mug is shoved right. Its handle turns the third, which the second shoves as well.
+  twist(tab, 4, "clockwise")
+  expect message(tab) == "Jammed! The marked mug would have to move in two ways at once."
+  expect tab.count(css(".culprit")) == 1 and tab.count(css("#mug-3.culprit")) == 1
+  expect tab.count(css(".slide[transform='translate(300.0 86.6) rotate(0)']")) == 1
+  expect tab.count(css(".turn[transform='translate(300.0 86.6) rotate(240.0) scale(1 1)']")) == 1
 }
