@@ -25,7 +25,7 @@ The brief gives these:
 
 Where the brief is silent, these were decided:
 
-- A handle can't hang over the edge. If it could, most shelves would open in one twist.
+- A handle can't hang over the edge. That counts as going off the shelf.
 - Handles that meet turn opposite ways, like gears. If they lie side by side, they turn the same way.
 - A shoved mug slides one cell, along the line that the handle traveled. It shoves a mug whose body it meets, or whose handle it meets end on. It turns any other handle that it meets.
 - A twist is also refused if two moving mugs would end up in one cell.
