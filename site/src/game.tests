@@ -22,6 +22,19 @@ test "a hint points out a twist without making it, and costs the third star" {
   expect tab.name_of(css(".outcome .stars")) == "3 of 3 stars"
 }
 
+test "undoing a hinted twist doesn't win the third star back" {
+  tab = open_game()
+  choose(tab, "4.")
+  follow_hint(tab)
+  tab.click("Undo")
+  twist(tab, 1, "counterclockwise")
+  twist(tab, 3, "counterclockwise")
+  fire(tab)
+  expect tab.is_visible("You made room in 2 twists. Do it without a hint for the third star.")
+  expect tab.name_of(css(".outcome .stars")) == "2 of 3 stars"
+  expect tab.stored(:local, "progress") == `{"best":{"4":2}}`
+}
+
 test "a hint goes when another mug is picked" {
   tab = open_game()
   tab.click("Hint")

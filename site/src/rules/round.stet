@@ -8,21 +8,40 @@ pub type Stars = Int where 1 <= it <= 3
 // A round that's this far over par still earns two stars.
 pub const grace = 2
 
+// Undo goes back at most this many twists.
+const undo_depth = 1000
+
 pub data Position { shelf: Shelf, twists: Int }
 
 pub type Round {
   pub readonly now: Position,
   pub readonly was_hinted: Bool = false,
   pub readonly is_loaded: Bool = false,  // The last mug is on the shelf, and the round is over.
-  history: undo.History<Position> = undo.History<Position>.new(),
+  history: undo.History<Position> = undo.History<Position>.new(max_steps: undo_depth),
 }
+  claim @history.max_steps == undo_depth
+  // Only a hint changes the record of a hint, so Undo can't win the third star back.
+  claim every method except [note_hint] { @was_hinted == old @was_hinted }
+  // Only the last mug ends a round, and nothing changes after that.
+  claim every method except [load] { @is_loaded == old @is_loaded }
+  claim every method { not old @is_loaded or identical(self, old self) }
 
-pub fn Round.new(take shelf: Shelf) -> Round { Round { now: Position { shelf, twists: 0 } } }
+pub fn Round.new(take shelf: Shelf) -> Round {
+  claim result.now == Position { shelf, twists: 0 }
+  claim not result.was_hinted and not result.is_loaded and not result.can_undo()
+
+  Round { now: Position { shelf, twists: 0 } }
+}
 
 pub fn Round.twist(edit self, twist: Twist) -> Jam? {
   // A twist that's refused costs nothing, and leaves nothing to undo.
   claim if result is not none or old @is_loaded { identical(self, old self) }
-  claim if result is none and not old @is_loaded { @now.twists == old @now.twists + 1 }
+  claim if result is none and not old @is_loaded {
+    @now.twists == old @now.twists + 1 and @can_undo()
+  }
+
+  // The shelf jams or moves just as `Shelf.twist` says.
+  claim if not old @is_loaded { shelf.is_twisted(old @now.shelf, twist, result, @now.shelf) }
 
   if @is_loaded { return none }
   before = copy @now
@@ -35,10 +54,14 @@ pub fn Round.twist(edit self, twist: Twist) -> Jam? {
 pub fn Round.can_undo(self) -> Bool { not @is_loaded and @history.can_undo() }
 
 pub fn Round.undo(edit self) {
+  claim if not (old self).can_undo() { identical(self, old self) }
+
   if not @is_loaded { @history.undo(edit @now) }
 }
 
 pub fn Round.note_hint(edit self) {
+  claim if not old @is_loaded { identical(self, Round { ..old self, was_hinted: true }) }
+
   if not @is_loaded { @was_hinted = true }
 }
 
@@ -46,9 +69,13 @@ pub fn Round.note_hint(edit self) {
 pub fn Round.load(edit self) -> Bool {
   claim result == (not old @is_loaded and (old @now.shelf).find_room() is not none)
   claim if not result { identical(self, old self) }
-  claim if result {
-    @is_loaded and @now.shelf.mugs.size == old @now.shelf.mugs.size + 1
+
+  // It stands where the room was found. The other mugs stay put, and it isn't counted as a twist.
+  claim if result and (old @now.shelf).find_room() is some(room) {
+    @is_loaded and @now.shelf.mugs == old @now.shelf.mugs + [room]
   }
+
+  claim @now.shelf.cells == old @now.shelf.cells and @now.twists == old @now.twists
 
   if @is_loaded { return false }
   mug = @now.shelf.find_room() else return false
@@ -58,6 +85,32 @@ pub fn Round.load(edit self) -> Bool {
 
 pub fn Round.stars(self, par: Int) -> Stars {
   claim (result == 3) == (@now.twists <= par and not @was_hinted)
+  claim (result >= 2) == (@now.twists <= par + 2)
 
   if @now.twists > par + grace { 1 } else if @now.twists > par or @was_hinted { 2 } else { 3 }
+}
+
+// A claim can't call a function that edits, so these two state the rules of Undo. Nothing runs
+// them.
+
+// A twist and then an Undo leave the shelf and the count as they were.
+pub fn undo_takes_back(take round: Round, twist: Twist) -> Bool {
+  claim result
+
+  before = copy round.now
+  if round.is_loaded or round.twist(twist) is not none { return true }
+  round.undo()
+  round.now == before
+}
+
+// A twist that has been undone leaves no trace for the next Undo to find.
+pub fn undo_goes_on(take round: Round, twist: Twist) -> Bool {
+  claim result
+
+  var untouched = copy round
+  if round.is_loaded or round.twist(twist) is not none { return true }
+  round.undo()
+  round.undo()
+  untouched.undo()
+  round.now == untouched.now
 }

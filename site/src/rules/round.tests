@@ -1,3 +1,5 @@
+import ./hex { Spin }
+import ./levels
 import ./picture { shelf_of }
 
 const start = " .\n→ + .\n ."
@@ -32,4 +34,47 @@ test "stars fall as twists go over par, or after a hint" {
   expect [4, 3, 2, 1].map(par => Int(round.stars(par))) == [3, 2, 2, 1]
   round.note_hint()
   expect [4, 3, 2, 1].map(par => Int(round.stars(par))) == [2, 2, 2, 1]
+}
+
+test "Undo goes back a thousand twists, and the ones before those still count" {
+  var round = Round(shelf_of(start))
+  for _ in 0..501 { expect round.twist(down) is none and round.twist(up) is none }
+
+  while round.can_undo() { round.undo() }
+  expect round.now.twists == 2
+}
+
+type MugNumber = Int where 0 <= it < 4
+type Step = twist(MugNumber, Spin) | undo | hint
+
+test "a round agrees with a plain list of the shelves so far" (steps: List<Step>) {
+  first = levels.all[0].shelf
+  var round = Round(first), shelves: List<Shelf> = [first], was_hinted = false
+  for step in steps {
+    match step {
+      :twist(mug, spin) => {
+        var next = copy shelves[shelves.size - 1]
+        jam = next.twist(Twist { mug, spin })
+        expect round.twist(Twist { mug, spin }) == jam
+        if jam is none { shelves.push(next) }
+      }
+      :undo => {
+        round.undo()
+        shelves.truncate(max(shelves.size - 1, 1))
+      }
+      :hint => {
+        round.note_hint()
+        was_hinted = true
+      }
+    }
+
+    expect round.now.shelf == shelves.last() and round.now.twists == shelves.size - 1
+    expect round.can_undo() == (shelves.size > 1) and round.was_hinted == was_hinted
+  }
+
+  // Few lists end in a long run of Undo, so this goes all the way back.
+  for shelf in shelves.reversed() {
+    expect round.now.shelf == shelf
+    round.undo()
+  }
 }

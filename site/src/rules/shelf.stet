@@ -78,16 +78,21 @@ pub spec fn Shelf.allows(self, motions: [Motion]) -> Bool {
   }
 }
 
+// Whether a twist leads from one shelf to the other. Its jam is the one that `follow` finds. With a
+// jam nothing moves, and otherwise each mug makes the motion that `follow` gives it.
+pub spec fn is_twisted(before: Shelf, twist: Twist, jam: Jam?, after: Shelf) -> Bool {
+  outcome = chain.follow(before, twist)
+  if jam != outcome.jam { return false }
+  if jam is not none { return identical(after, before) }
+  after.cells == before.cells
+    and after.mugs.size == before.mugs.size
+    and every i, mug in before.mugs { after.mugs[i] == mug.after(outcome.motions[i]) }
+}
+
 // Makes the whole twist, or else returns its jam.
 pub fn Shelf.twist(edit self, twist: Twist) -> Jam? {
   require 0 <= twist.mug < @mugs.size
-  spec outcome = chain.follow(old self, twist)
-  claim result == outcome.jam
-  claim if result is not none { identical(self, old self) }
-  claim @cells == old @cells and @mugs.size == old @mugs.size
-  claim if result is none {
-    every i, mug in old @mugs { @mugs[i] == mug.after(outcome.motions[i]) }
-  }
+  claim is_twisted(old self, twist, result, self)
 
   followed = chain.follow(self, twist)
   if followed.jam is none {
