@@ -1,7 +1,9 @@
 // Follows a twist from mug to mug, to find how each would move and whether the shelf jams.
-import ./hex { Spin }
+import ./hex { Cell, Spin }
 import ./mug { Motion, Mug }
 import ./shelf { Shelf }
+
+part proofs/chain
 
 pub data Twist { mug: Int, spin: Spin }
 
@@ -11,25 +13,29 @@ pub type Cause = off_shelf | two_ways | same_cell
 pub data Jam { mug: Int, cause: Cause }
 
 // There's a motion for each mug on the shelf. After a jam, they show how far the push had spread.
-pub data Chain { motions: List<Motion>, jam: Jam? }
+pub data Chain { motions: List<Motion>, jam: Jam?, depths: ProofOnly<Depths> }
+
+// For each mug that moves, how many pushes lie between it and the twisted mug.
+pub spec data Depths { of: List<Int> }
 
 pub fn follow(shelf: Shelf, twist: Twist) -> Chain {
   require 0 <= twist.mug < shelf.mugs.size
   claim result.motions.size == shelf.mugs.size
   claim result.motions[twist.mug] == :turn(twist.spin)
-  claim are_all_pushed(shelf, result.motions, twist.mug)
+  claim are_all_pushed(shelf, result.motions, twist.mug, result.depths)
   claim if result.jam is some(jam) { is_to_blame(shelf, result.motions, jam) }
-  claim if result.jam is none { shelf.allows(result.motions) }
-  claim if result.jam is none {
-    every i in 0..shelf.mugs.size { is_obeyed(shelf, result.motions, i) }
-  }
+  claim if result.jam is none { carries_out(shelf, twist, result.motions) }
+  claim terminates
+  claim never panics except [Cell.step]
 
   count = shelf.mugs.size
   var motions = List.filled(count, Motion.still), is_done = List.filled(count, false)
   motions[twist.mug] = :turn(twist.spin)
+  spec var depths = Depths { of: List.filled(count, 0) }
   loop {
     // Nothing moves without a cause, and each mug that's done has a clear path on the shelf.
-    invariant motions[twist.mug] == :turn(twist.spin) and are_all_pushed(shelf, motions, twist.mug)
+    invariant motions[twist.mug] == :turn(twist.spin)
+    invariant are_all_pushed(shelf, motions, twist.mug, depths)
     invariant every i in 0..count {
       if is_done[i] {
         motions[i] != :still
@@ -38,13 +44,33 @@ pub fn follow(shelf: Shelf, twist: Twist) -> Chain {
       }
     }
 
+    decreases is_done.count(it => not it)
+
     pusher = next_pusher(motions, is_done) else break
-    if pass_on(shelf, pusher, edit motions) is some(jam) { return Chain { motions, jam } }
+    spec before = motions
+    jam = pass_on(shelf, pusher, edit motions)
+    proof pushes_go_deeper(shelf, twist.mug, pusher, before, motions, depths)
+    spec depths = deepened(depths, before, pusher)
+    if jam is not none { return Chain { motions, jam, depths: proof_only(depths) } }
     is_done[pusher] = true
   }
 
-  if find_collision(shelf, motions) is some(jam) { return Chain { motions, jam } }
-  Chain { motions, jam: none }
+  Chain { motions, jam: find_collision(shelf, motions), depths: proof_only(depths) }
+}
+
+// A twist that could be made is never refused, and moves no mug that it needn't. So neither depends
+// on the order in which `follow` looks at the mugs.
+pub proof fn only_jams_if_it_must(shelf: Shelf, twist: Twist, plan: [Motion]) {
+  require 0 <= twist.mug < shelf.mugs.size and carries_out(shelf, twist, plan)
+  claim if follow(shelf, twist) returns chain {
+    chain.jam is none and every mug in 0..plan.size { agrees(chain.motions, plan, mug) }
+  }
+
+  if follow(shelf, twist) returns chain {
+    prove every mug in 0..plan.size { agrees(chain.motions, plan, mug) } by {
+      is_forced(shelf, twist, chain.motions, chain.depths, plan, mug)
+    }
+  }
 }
 
 // The motions that are asked of one mug. Only a mug in a jam can have more than one.
@@ -139,13 +165,29 @@ spec fn is_obeyed(shelf: Shelf, motions: [Motion], pusher: Int) -> Bool {
   every mug in 0..motions.size { mug == pusher or obeys(shelf, motions, pusher, mug) }
 }
 
-// Apart from the twisted mug, each one that moves was pushed that way by another.
-spec fn are_all_pushed(shelf: Shelf, motions: [Motion], twisted: Int) -> Bool {
-  every mug in 0..motions.size {
-    mug == twisted or motions[mug] == :still or any pusher in 0..motions.size {
-      pusher != mug and push_on(shelf, motions, pusher, mug) == motions[mug]
+// The motions turn the twisted mug, obey every push, and leave each mug in a place of its own.
+spec fn carries_out(shelf: Shelf, twist: Twist, motions: [Motion]) -> Bool {
+  motions.size == shelf.mugs.size
+    and motions[twist.mug] == :turn(twist.spin)
+    and shelf.allows(motions)
+    and every pusher in 0..motions.size { is_obeyed(shelf, motions, pusher) }
+}
+
+// If the mug moves, it makes the same motion as in the plan.
+spec fn agrees(motions: [Motion], plan: [Motion], mug: Int) -> Bool {
+  motions[mug] == :still or motions[mug] == plan[mug]
+}
+
+// Apart from the twisted mug, each one that moves was pushed that way by a mug of lesser depth. So
+// going from pusher to pusher can't lead round a ring, and has to end at the twisted mug.
+spec fn are_all_pushed(shelf: Shelf, motions: [Motion], twisted: Int, depths: Depths) -> Bool {
+  depths.of.size == motions.size
+    and depths.of.all(depth => depth >= 0)
+    and every mug in 0..motions.size {
+      mug == twisted or motions[mug] == :still or any pusher in 0..motions.size {
+        depths.of[pusher] < depths.of[mug] and push_on(shelf, motions, pusher, mug) == motions[mug]
+      }
     }
-  }
 }
 
 spec fn only_adds_pushes(shelf: Shelf, pusher: Int, before: [Motion], after: [Motion]) -> Bool {

@@ -93,6 +93,8 @@ pub spec fn is_twisted(before: Shelf, twist: Twist, jam: Jam?, after: Shelf) -> 
 pub fn Shelf.twist(edit self, twist: Twist) -> Jam? {
   require 0 <= twist.mug < @mugs.size
   claim is_twisted(old self, twist, result, self)
+  claim terminates
+  claim never panics except [Cell.step]  // A cell's number could overflow, far off any real shelf.
 
   followed = chain.follow(self, twist)
   if followed.jam is none {
