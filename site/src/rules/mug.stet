@@ -20,6 +20,18 @@ pub fn Mug.after(self, motion: Motion) -> Mug {
   }
 }
 
+// The other claims describe a move by `after`, so this says what that does.
+pub proof fn moves_one_step(mug: Mug, spin: Spin, direction: Direction) {
+  // A mug that turns keeps its body still, and its handle goes to the next cell round that way.
+  spec turned = mug.after(:turn(spin))
+  claim turned.body == mug.body and alignment(mug.facing, turned.facing) > 0
+  claim spin.sign * torque(mug.facing, turned.facing) > 0
+
+  // A mug that slides takes its handle with it.
+  spec slid = mug.after(:slide(direction))
+  claim slid.body == mug.body.step(direction) and slid.handle() == mug.handle().step(direction)
+}
+
 // How `other` has to move when this mug makes this motion.
 pub fn Mug.push(self, motion: Motion, other: Mug) -> Motion {
   // A mug is pushed exactly when it's in the way.
@@ -41,6 +53,11 @@ fn Mug.sweep(self, spin: Spin, other: Mug) -> Motion {
   // Only a handle that's met is turned.
   claim (result is :turn(_)) == (@after(:turn(spin)).handle() == other.handle())
 
+  // It turns the way that it's pressed, which is at right angles to the swinging handle.
+  claim if result is :turn(way) and not @overlaps(other) {
+    way.sign * spin.sign * alignment(other.facing, @facing.turned(spin)) > 0
+  }
+
   facing = @facing.turned(spin)
   reached = @body.step(facing)
   if reached == other.body { return :slide(facing.turned(spin)) }
@@ -54,6 +71,17 @@ fn Mug.bump(self, direction: Direction, other: Mug) -> Motion {
   // A line of bodies slides as one.
   claim if @after(:slide(direction)).covers(other.body) { result == :slide(direction) }
 
+  // Any other mug that's met is met by its handle. That turns the way that it's pressed, unless
+  // it's met end on.
+  spec moved_mug = @after(:slide(direction))
+  claim if moved_mug.covers(other.handle()) and not moved_mug.covers(other.body) {
+    match result {
+      :still => false
+      :turn(way) => way.sign * torque(other.facing, direction) > 0
+      :slide(way) => way == direction and torque(other.facing, direction) == 0
+    }
+  }
+
   moved = @after(:slide(direction))
   if moved.covers(other.body) { return :slide(direction) }
   if not moved.covers(other.handle()) { return :still }
@@ -65,3 +93,11 @@ fn Mug.bump(self, direction: Direction, other: Mug) -> Motion {
     else => :slide(direction)
   }
 }
+
+// How hard a force turns a handle clockwise. This is their cross product, give or take a scale.
+spec fn torque(handle: Direction, force: Direction) -> Int {
+  handle.columns * force.rows - handle.rows * force.columns
+}
+
+// How far two directions agree. This is their dot product, since a row is √3 columns high.
+spec fn alignment(a: Direction, b: Direction) -> Int { a.columns * b.columns + 3 * a.rows * b.rows }
