@@ -1,5 +1,6 @@
 // Steps and questions that the page's tests share. Mugs count from 1, as their labels do.
 import test_tabs { BrowserTab, css, open_tab, wait }
+import ./rules/shelf { Shelf }
 
 // The sound is turned off, because it needs a real browser, which is much slower.
 pub fn open_game() -> BrowserTab {
@@ -42,6 +43,18 @@ pub fn drawn(tab: BrowserTab, mug: Int) -> Text {
   place = tab.attribute(css("#mug-{mug} .pot"), "transform") else "nowhere"
   angle = tab.attribute(css("#mug-{mug} .turning"), "transform") else "unturned"
   "{place} {angle}"
+}
+
+pub fn all_drawn(tab: BrowserTab) -> List<Text> {
+  List.filled_by(tab.count(css(".piece")), i => drawn(tab, i + 1))
+}
+
+// What `all_drawn` should give for this shelf, worked out without geometry.stet.
+pub fn places(shelf: Shelf) -> List<Text> {
+  shelf.mugs.map(mug => {
+    y = (F64(mug.body.row) * 86.6).to_fixed(1)
+    "translate({mug.body.column * 50}.0 {y}) rotate({Int(mug.facing) * 60}.0)"
+  })
 }
 
 pub fn twists(tab: BrowserTab) -> Text { tab.texts(css("#twists")).join("") }

@@ -1,5 +1,6 @@
-import test_tabs { BrowserTab, css, wait }
-import ./helpers { choose, fire, follow_hint, open_game, twist }
+import test_tabs { BrowserTab, css, open_blank_tab, wait }
+import ./helpers { all_drawn, choose, fire, follow_hint, open_game, places, twist }
+import ./rules/picture { shelf_of }
 
 with test_tabs
 
@@ -80,10 +81,32 @@ test "today's shelf can be fired, and is yesterday's a day later" {
   par = tab.texts(css("#par"))[0].to_int() else panic("par is a number")
   for _ in 0..par { follow_hint(tab) }
   fire(tab)
+  expect tab.stored(:local, "progress") == `{"best":{"2027-03-01":2}}`
   wait(24h)
   expect totals(tab) == "0 of 18 shelves fired, with 0 of 54 stars."
   tab.click("See your dresser")
   expect tab.is_visible("Today, 0 of 3 stars")
   tab.click("Yesterday, 2 of 3 stars")
   expect tab.texts(css(".kicker")) == title
+}
+
+// The page packs this in JavaScript, which daily.tests doesn't run.
+test "a date has the same shelf in every time zone, and Today is the player's own date" {
+  // The clock starts at 09:00 UTC on March 1, which is still February 28 in Pago Pago.
+  (zone, label) = each(("Europe/London", "Yesterday"), ("Pacific/Pago_Pago", "Today"))
+  tab = open_blank_tab()
+  tab.set_time_zone(zone)
+  tab.visit("/")
+  choose(tab, label)
+  expect tab.texts(css(".kicker")) == ["Shelf for 2027-02-28"] and tab.texts(css("#par")) == ["4"]
+  expected = shelf_of("""
+     + + → + ↘
+    . ↖ ↖ . + +
+     ↘ . ↙ + ↖
+    ↘ + + ↗ ↙ ↙
+     + + ← + +
+    """)
+
+  // The packer doesn't number its mugs in reading order.
+  expect all_drawn(tab).sorted() == places(expected).sorted()
 }
