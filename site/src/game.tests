@@ -1,5 +1,7 @@
 import test_tabs { css }
-import ./helpers { choose, fire, follow_hint, message, open_game, pick, twist, twists }
+import ./helpers {
+  all_drawn, choose, fire, follow_hint, marked, message, open_game, pick, places, twist, twists,
+}
 
 with test_tabs
 
@@ -76,4 +78,24 @@ test "following the hints fires every shelf at par" {
   }
 
   expect tab.texts(css("#totals")) == ["18 of 18 shelves fired, with 36 of 54 stars."]
+}
+
+test "the page makes or marks every twist of every shelf as the rules do" {
+  set_time_limit(120s)
+  chosen = each(levels.all)
+  tab = open_game()
+  tab.set_frame_rate(4)
+  choose(tab, "{chosen.id.saved_name()}.")
+
+  // Nothing is undone, so later twists are tried on arrangements that earlier ones made.
+  var model = copy chosen.shelf, made = 0
+  for spin in Spin.all {
+    for mug in 0..model.mugs.size {
+      refusal = model.twist(Twist { mug, spin })
+      if refusal is none { made += 1 }
+      twist(tab, mug + 1, spin.name)
+      expect marked(tab) == if refusal is some(it) { [it.mug + 1] } else { [] }
+      expect all_drawn(tab) == places(model) and twists(tab) == "{made}"
+    }
+  }
 }

@@ -57,6 +57,15 @@ pub fn places(shelf: Shelf) -> List<Text> {
   })
 }
 
+// The mugs that are marked as the cause of a jam.
+pub fn marked(tab: BrowserTab) -> List<Int> {
+  mugs = List
+    .filled_by(tab.count(css(".piece")), i => i + 1)
+    .filter(mug => tab.count(css("#mug-{mug}.culprit .warning")) == 1)
+  expect tab.count(css(".culprit")) == mugs.size and tab.count(css(".warning")) == mugs.size
+  mugs
+}
+
 pub fn twists(tab: BrowserTab) -> Text { tab.texts(css("#twists")).join("") }
 
 pub fn message(tab: BrowserTab) -> Text { tab.texts(css("#message")).join("") }

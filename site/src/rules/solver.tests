@@ -21,6 +21,15 @@ expect solve(shelf_of(". → + .")) == :dead_end
 expect solve(shelf_of("→ + .\n .")) == :way([Twist { mug: 0, spin: :clockwise }])
 expect solve(shelf_of(" . → +\n→ + + ←\n + ← ."), limit: 2) == :gave_up
 
+// Each of these mugs can face two ways, and never leaves room or touches another.
+fn nooks(count: Int) -> Shelf { shelf_of("→ +\n .\n\n".repeat(count)) }
+
+test "a search gets through 4,096 arrangements, and gives up on 8,192" {
+  set_time_limit(120s)
+  expect solve(nooks(12)) == :dead_end
+  expect solve(nooks(13)) == :gave_up
+}
+
 test "the way that's found works, and none is shorter" (seed: u32) {
   var shelf = Shelf(packer.outline([3, 4, 5, 4])), rng = random.new(seed)
   packer.fill(edit shelf, edit rng)

@@ -1,5 +1,6 @@
+import clock { FakeClock }
 import test_tabs { css, wait }
-import ../helpers { choose, drawn, message, open_game, pick, twist, twists }
+import ../helpers { all_drawn, choose, drawn, marked, message, open_game, pick, twist, twists }
 
 with test_tabs
 
@@ -58,4 +59,40 @@ test "a mug that would move in two ways is marked, and has an arrow for each" {
   expect tab.count(css(".culprit")) == 1 and tab.count(css("#mug-3.culprit")) == 1
   expect tab.count(css(".slide[transform='translate(300.0 86.6) rotate(0)']")) == 1
   expect tab.count(css(".turn[transform='translate(300.0 86.6) rotate(240.0) scale(1 1)']")) == 1
+}
+
+test "a mug is marked for moving in two ways when no mug would go off the shelf" {
+  tab = open_game()
+  tab.set_frame_rate(4)
+  choose(tab, "17.")
+  for mug in [6, 7] { twist(tab, mug, "clockwise") }
+  for mug in [13, 11, 14] { twist(tab, mug, "counterclockwise") }
+  twist(tab, 1, "clockwise")
+  for mug in [1, 2] { twist(tab, mug, "counterclockwise") }
+  twist(tab, 1, "clockwise")
+  before = all_drawn(tab)
+
+  // The tenth mug slides up to the right, and shoves the first into free cells. It also turns the
+  // second, whose handle would turn the first.
+  twist(tab, 8, "counterclockwise")
+  expect message(tab) == "Jammed! The marked mug would have to move in two ways at once."
+  expect marked(tab) == [1] and all_drawn(tab) == before and twists(tab) == "9"
+}
+
+// It takes thirty twists to get to this jam on a numbered shelf, and four on this day's.
+test "a mug that would land on another is marked" with Clock = FakeClock { ms: 1_828_353_600_000 } {
+  tab = open_game()
+  choose(tab, "Today")
+  expect tab.texts(css(".kicker")) == ["Shelf for 2027-12-09"]
+  for mug in [7, 13] { twist(tab, mug, "clockwise") }
+  twist(tab, 9, "counterclockwise")
+  before = all_drawn(tab)
+
+  // The seventh mug slides into the free cell that the ninth one's handle is swinging to.
+  twist(tab, 12, "clockwise")
+  expect message(tab) == "Jammed! The marked mug would end up in the same cell as another."
+  expect marked(tab) == [9] and all_drawn(tab) == before and twists(tab) == "3"
+  expect tab.count(css(".doomed .slide[transform='translate(150.0 173.2) rotate(300)']")) == 1
+  expect tab.count(css(".doomed .turn[transform='translate(250.0 0.0) rotate(60.0) scale(1 1)']"))
+    == 1
 }
