@@ -22,6 +22,8 @@ const steps_in_a_climb = 100
 
 pub fn level(date: Date) -> Level {
   claim result.par >= least_par
+  claim solver.is_par(result.shelf, result.par)
+  claim result.id == :daily(date)
 
   var rng = random.new(date.day_number())
   empty = Shelf(packer.outline(outlines[rng.below(outlines.size)]))
@@ -41,8 +43,12 @@ pub fn level(date: Date) -> Level {
 // Few random shelves are hard. So this repacks a patch at a time, and keeps each change that leaves
 // the shelf no easier.
 fn climb(empty: Shelf, edit rng: Rng) -> (Shelf, Int) {
+  claim result.1 == 0 or solver.is_par(result.0, result.1)
+
   var best = copy empty, par = 0
   for _ in 0..steps_in_a_climb {
+    invariant par == 0 or solver.is_par(best, par)
+
     shelf = packer.repack_patch(best, edit rng)
     if solver.solve(shelf, limit: search_limit) is :way(twists) and twists.size >= par {
       best = shelf

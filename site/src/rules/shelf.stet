@@ -97,9 +97,21 @@ pub fn Shelf.twist(edit self, twist: Twist) -> Jam? {
   claim never panics except [Cell.step]  // A cell's number could overflow, far off any real shelf.
 
   followed = chain.follow(self, twist)
-  if followed.jam is none {
-    @mugs = List.filled_by(@mugs.size, i => @mugs[i].after(followed.motions[i]))
-  }
-
+  if followed.jam is none { @mugs = @mugs_after(followed.motions) }
   followed.jam
+}
+
+// The shelf that a twist would leave, unless it jams.
+pub fn Shelf.twisted(self, twist: Twist) -> Shelf? {
+  require 0 <= twist.mug < @mugs.size
+  claim if result is some(after) { is_twisted(self, twist, none, after) }
+  claim (result is none) == (chain.follow(self, twist).jam is not none)
+
+  followed = chain.follow(self, twist)
+  if followed.jam is not none { return none }
+  Shelf { cells: @cells, mugs: @mugs_after(followed.motions) }
+}
+
+fn Shelf.mugs_after(self, motions: [Motion]) -> List<Mug> {
+  List.filled_by(@mugs.size, i => @mugs[i].after(motions[i]))
 }
