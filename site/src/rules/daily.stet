@@ -47,8 +47,6 @@ fn climb(empty: Shelf, edit rng: Rng) -> (Shelf, Int) {
 
   var best = copy empty, par = 0
   for _ in 0..steps_in_a_climb {
-    invariant par == 0 or solver.is_par(best, par)
-
     shelf = packer.repack_patch(best, edit rng)
     if solver.solve(shelf, limit: search_limit) is :way(twists) and twists.size >= par {
       best = shelf

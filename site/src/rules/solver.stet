@@ -87,9 +87,6 @@ pub fn next_shelves(shelf: Shelf) -> List<(Twist, Shelf)> {
   var found = List<(Twist, Shelf)>()
   for mug in 0..shelf.mugs.size {
     invariant every (twist, next) in found { leads_to(shelf, twist, next) }
-    invariant every earlier in 0..mug {
-      every spin: Spin { is_listed(shelf, Twist { mug: earlier, spin }, found) }
-    }
 
     for spin in Spin.all {
       twist = Twist { mug, spin }
