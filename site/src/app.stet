@@ -8,6 +8,9 @@ import ./views/help { Help }
 import ./views/kiln { Kiln }
 import ./views/panel { Panel }
 
+// Stars are only saved by the step that adds the last mug.
+claim never uses saved.record except [game.load]
+
 type Overlay = dresser | help
 
 view Page() {

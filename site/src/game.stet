@@ -33,6 +33,14 @@ pub live jam: Jam? = @outlook?.jam
 pub live hinted_spin: Spin? = if @hint is some(:way(twists)) { twists[0].spin } else { none }
 pub live is_jammed = @attempt?.was_refused else false
 
+// A refused twist always has a mug to mark, and a hint that's on show has cost its star.
+tested claim if @is_jammed { @jam is not none }
+tested claim if @hinted_spin is not none { @round.was_hinted }
+
+// The round is of this level, and the kiln is lit just when the round is over.
+tested claim @shelf.cells == @level.shelf.cells
+tested claim @round.is_loaded == (firing.stage != :cold)
+
 // These count down, so that the last mug's is the one that the level's seed picks.
 pub fn decor_of(mug: Int) -> Decor {
   glazes.decor(@level.id.seed() + @level.shelf.mugs.size - mug)

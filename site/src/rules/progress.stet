@@ -17,6 +17,9 @@ pub fn Progress.record(edit self, saved_name: Str, stars: Stars) {
   // Playing one shelf never costs a star on any.
   claim every name, earned in old @best { @stars(name) >= earned }
 
+  // Nor does it give stars to another.
+  claim every name, earned in @best { name == saved_name or (old self).stars(name) == earned }
+
   if stars > @stars(saved_name) { @best[saved_name] = stars }
 }
 
