@@ -80,6 +80,7 @@ test "the help's diagrams show two turns, a line of shoves and a jam" {
     )
   )
   expect counts == [[2, 0, 0], [1, 2, 0], [1, 2, 1]]
+  expect tab.has_text(css(".small-print"), "or come within 2 for two.")
 }
 
 test "on a phone, the largest shelf and its controls fit on one screen" {

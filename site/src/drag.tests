@@ -1,7 +1,7 @@
 // On the first shelf, the third mug's body is at (300, 87) and its handle is at (200, 87). The
 // handle can swing down to (250, 173), and jams if it swings up.
 import test_tabs { BrowserTab, css, wait }
-import ./helpers { drawn, message, open_game, twists }
+import ./helpers { drawn, message, open_game, pick, twists }
 
 with test_tabs
 
@@ -52,6 +52,27 @@ test "a drag is dropped if a key moves the mug meanwhile" {
   tab.press("left")
   let_go(tab)
   expect drawn(tab, 3) == twisted and twists(tab) == "1" and tab.count(css(".culprit")) == 0
+}
+
+test "a drag is dropped if another mug is picked meanwhile" {
+  tab = open_game()
+  pull_handle(tab, 250.0, 0.0)
+  pick(tab, 2)
+  let_go(tab)
+  expect twists(tab) == "0" and tab.count(css(".culprit")) == 0
+}
+
+test "a long drag is one twist, and is drawn no further than that" {
+  tab = open_game()
+
+  // This takes the second mug's handle from up right to down right, which is two steps.
+  tab.point_at(board, 50.0, 0.0)
+  tab.pointer_down()
+  tab.point_at(board, 50.0, 173.0)
+  wait(1s)
+  expect drawn(tab, 2) == "translate(0.0 86.6) rotate(360.0)"
+  let_go(tab)
+  expect drawn(tab, 2) == "translate(0.0 86.6) rotate(0.0)" and twists(tab) == "1"
 }
 
 test "a touch that's canceled twists nothing, and the next one works" {

@@ -1,5 +1,5 @@
 import test_tabs { BrowserTab, css, wait }
-import ./helpers { drawn, fire, open_game, twist, twists }
+import ./helpers { choose, drawn, fire, follow_hint, open_game, twist, twists }
 
 with test_tabs
 
@@ -45,6 +45,35 @@ test "a longer way earns fewer stars" {
   fire(tab)
   expect tab.is_visible("You made room in 3 twists. It can be done in 1.")
   expect tab.name_of(css(".outcome .stars")) == "2 of 3 stars"
+}
+
+test "one twist over par is told so, with or without a hint" {
+  tab = open_game()
+  if each(false, true) { tab.click("Hint") }
+  for _ in 0..2 { twist(tab, 4, "clockwise") }
+  fire(tab)
+  expect tab.is_visible("You made room in 2 twists. It can be done in 1.")
+  expect tab.name_of(css(".outcome .stars")) == "2 of 3 stars"
+}
+
+test "three twists over par earn one star, which is enough to move on" {
+  tab = open_game()
+  for way in ["clockwise", "counterclockwise", "clockwise", "clockwise"] { twist(tab, 4, way) }
+  fire(tab)
+  expect tab.name_of(css(".outcome .stars")) == "1 of 3 stars"
+  tab.reload()
+  expect tab.texts(css("h2")) == ["Gears"]
+}
+
+test "a slanting outline is drawn the way that the last mug will face" {
+  tab = open_game()
+  choose(tab, "3.")
+  follow_hint(tab)
+  place = tab.attribute(css(".room"), "transform") else "nowhere"
+  angle = tab.attribute(css(".room > g"), "transform") else "unturned"
+  expect angle != "rotate(0.0)" and tab.count(css(".gap")) == 2
+  tab.click("Add it and fire")
+  expect drawn(tab, 5) == "{place} {angle}" and tab.count(css(".gap")) == 0
 }
 
 test "nothing can be moved or added during a firing" {

@@ -65,6 +65,38 @@ test "a hint at a dead end says so, and Undo gets out of it" {
   expect message(tab).ends_with("Room is 7 twists away.")
 }
 
+test "being told of a dead end costs no star" {
+  tab = open_game()
+  tab.set_frame_rate(4)
+  choose(tab, "18.")
+  twist(tab, 3, "counterclockwise")
+  tab.click("Hint")
+  tab.click("Undo")
+  :way(steps) = solver.solve(levels.all[17].shelf) else panic("it can be done")
+  for step in steps { twist(tab, step.mug + 1, step.spin.name) }
+  fire(tab)
+  expect tab.name_of(css(".outcome .stars")) == "3 of 3 stars"
+}
+
+test "a hint takes the place of a jam, even one in the same direction" {
+  tab = open_game()
+  twist(tab, 1, "counterclockwise")
+  expect marked(tab) == [1]
+  tab.click("Hint")
+  expect message(tab) == "Twist the ringed mug counterclockwise. Room is 1 twist away."
+  expect marked(tab) == []
+}
+
+test "another shelf starts with no mug picked and no jam, though it has fewer mugs" {
+  tab = open_game()
+  choose(tab, "18.")
+  twist(tab, 17, "counterclockwise")
+  expect marked(tab) == [17]
+  choose(tab, "1.")
+  expect tab.texts(css(".kicker")) == ["Shelf 1"] and message(tab) == "Pick a mug to twist."
+  expect marked(tab) == [] and all_drawn(tab) == places(levels.all[0].shelf)
+}
+
 test "following the hints fires every shelf at par" {
   set_time_limit(120s)
   tab = open_game()
@@ -74,6 +106,7 @@ test "following the hints fires every shelf at par" {
     for _ in 0..level.par { follow_hint(tab) }
     expect twists(tab) == "{level.par}"
     tab.click("Add it and fire")
+    expect tab.count(css(".gap")) == 0
     tab.click(if levels.after(level.id) is none { "See your dresser" } else { "Next shelf" })
   }
 

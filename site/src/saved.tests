@@ -39,6 +39,22 @@ test "the dresser glazes the mugs of the shelves that were fired, and opens any 
   expect tab.texts(css("h2")) == ["Two Steps"] and tab.texts(css("#par")) == ["2"]
 }
 
+test "once every shelf is fired, a visit starts at the first" {
+  stars = List.filled_by(18, i => `"` + "{i + 1}" + `":1`).join(",")
+  tab = open_with(`{"best":{` + stars + `}}`)
+  expect totals(tab) == "18 of 18 shelves fired, with 18 of 54 stars."
+  expect tab.texts(css("h2")) == ["First Firing"]
+}
+
+test "the dresser has six days, each with the stars that were saved for its date" {
+  tab = open_with(`{"best":{"2027-02-23":3,"2027-02-24":1,"2027-02-27":2}}`)
+  tab.click("Shelves")
+  expect tab.count(css(".nook")) == 18 + 6
+  expect tab.is_visible("2 days ago, 2 of 3 stars") and tab.is_visible("3 days ago, 0 of 3 stars")
+  tab.click("5 days ago, 1 of 3 stars")
+  expect tab.texts(css(".kicker")) == ["Shelf for 2027-02-24"]
+}
+
 test "a worse try doesn't replace a better one" {
   tab = open_with(`{"best":{"1":3}}`)
   tab.click("Shelves")

@@ -146,6 +146,12 @@ fn check_twists(shelf: Shelf) -> List<Cause> {
       }
 
       expect actual.mugs == expected
+
+      // The page draws an arrow for each of these.
+      (outlook, demands) = (follow(shelf, twist), all_demands(shelf, twist))
+      for number in 0..shelf.mugs.size {
+        expect outlook.demands_on(shelf.mugs, number).all(motion => demands.has((number, motion)))
+      }
     }
   }
 

@@ -39,3 +39,6 @@ claim every direction: Direction {
 
 expect Direction.east.turned(:clockwise) == :south_east
 expect Direction.east.turned(:counterclockwise) == :north_east
+expect Direction.all.all(it => it.label.ends_with(if it.columns > 0 { "right" } else { "left" }))
+expect Direction.all.all(it => it.label.starts_with("up") == (it.rows < 0))
+expect Direction.all.all(it => it.label.starts_with("down") == (it.rows > 0))

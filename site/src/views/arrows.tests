@@ -32,6 +32,17 @@ test "a jam is foretold while it's pointed at, and stays marked once it's tried"
   expect tab.count(css("#mug-1.culprit")) == 1
 }
 
+test "after a jam, its own knob leaves it marked, and the other knob shows its own twist" {
+  tab = open_game()
+  twist(tab, 3, "clockwise")
+  tab.hover(css(".knob-clockwise"))
+  tab.hover(css("h1"))
+  expect marked(tab) == [1] and tab.count(css("#message.jammed")) == 1
+  tab.hover(css(".knob-counterclockwise"))
+  expect marked(tab) == [] and tab.count(css("#message.jammed")) == 0
+  expect tab.count(css(".forecast .turn")) == 1
+}
+
 test "a double click on a knob is one twist" {
   tab = open_game()
   tab.click(css("#mug-3 .hollow"))
