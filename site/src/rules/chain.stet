@@ -199,6 +199,7 @@ spec fn only_adds_pushes(shelf: Shelf, pusher: Int, before: [Motion], after: [Mo
 
 // The jam's mug really would leave the shelf, move in two ways or end up on top of another.
 spec fn is_to_blame(shelf: Shelf, motions: [Motion], jam: Jam) -> Bool {
+  opaque
   0 <= jam.mug < motions.size and motions[jam.mug] != :still and match jam.cause {
     :off_shelf => not shelf.holds(shelf.mugs[jam.mug].after(motions[jam.mug]))
     :two_ways => any i in 0..motions.size {

@@ -39,6 +39,11 @@ pub fn Mug.push(self, motion: Motion, other: Mug) -> Motion {
     (result != :still) == @after(motion).overlaps(other)
   }
 
+  // How it's pushed is claimed by the two functions below, whose answers aren't altered.
+  claim if motion is :turn(spin) { result == @sweep(spin, other) }
+  claim if motion is :slide(direction) { result == @bump(direction, other) }
+  claim if motion == :still { result == :still }
+
   match motion {
     :still => :still
     :turn(spin) => @sweep(spin, other)

@@ -53,6 +53,7 @@ pub fn Round.twist(edit self, twist: Twist) -> Jam? {
 
 pub fn Round.can_undo(self) -> Bool { not @is_loaded and @history.can_undo() }
 
+// What this takes back is claimed at the end of the file.
 pub fn Round.undo(edit self) {
   claim if not (old self).can_undo() { identical(self, old self) }
 
@@ -90,8 +91,7 @@ pub fn Round.stars(self, par: Int) -> Stars {
   if @now.twists > par + grace { 1 } else if @now.twists > par or @was_hinted { 2 } else { 3 }
 }
 
-// A claim can't call a function that edits, so these two state the rules of Undo. Nothing runs
-// them.
+// A claim can't call a function that edits, so these two, which never run, state Undo's rules.
 
 // A twist and then an Undo leave the shelf and the count as they were.
 pub fn undo_takes_back(take round: Round, twist: Twist) -> Bool {
