@@ -13,7 +13,7 @@ There are eighteen shelves, and a new one each day. It's written in Stet, whose 
 
 Drag a mug round to twist it, or pick it and press an arrow. Pointing at an arrow on the shelf shows what it would do. On a keyboard, Tab picks a mug, ← and → twist it, Z undoes, H gives a hint, R restarts and F fires.
 
-Par is the fewest twists that make room. Matching it without a hint earns three stars, coming within two earns two, and any firing earns one. Jams and undone twists aren't counted. The browser keeps your best stars, but not a shelf that's half played. A visit starts at the first shelf that you haven't fired.
+Par is the fewest twists that make room. Matching it without a hint earns three stars, coming within two earns two, and any firing earns one. Jams and undone twists aren't counted, and Undo goes back up to 1,000 twists. Undo doesn't take back a hint, but Restart does, and being told of a dead end costs nothing. The browser keeps your best stars, but not a shelf that's half played. A visit starts at the first shelf that you haven't fired.
 
 ## The rules
 
@@ -30,34 +30,55 @@ Where the brief is silent, these were decided:
 - A shoved mug slides one cell, along the line that the handle traveled. It shoves a mug whose body it meets, or whose handle it meets end on. It turns any other handle that it meets.
 - A twist is also refused if two moving mugs would end up in one cell.
 - The marked mug is the one that would fall, be moved in two ways or land on another. If there are several, it's the first that's found.
+- A date's shelf never changes, since stars are saved by date. It's the same for everyone, and Today is the player's own date.
 
 ## What's proved
 
-These hold for every shelf and twist, provided that the call returns. That the code always ends, and never panics, isn't proved.
+These are about site/src/rules. They hold for every shelf and twist, provided that the call returns. A twist of a mug that's on the shelf is proved to end, and not to panic unless a cell's number overflows. That isn't proved of the rest.
+
+Twists:
 
 - Every body and handle is on the shelf, and no two share a cell. For two mugs that both move, this rests on a check that's made on every twist, and which refuses it.
-- A refused twist changes nothing and costs nothing. Any other adds one to the count, and no twist adds or loses a mug.
-- In a twist that's made, the chosen mug turns one step the chosen way. Every mug that's in the way moves as it's pushed, and no mug moves unless it's pushed.
-- A twist is only refused for a reason: the mug that's blamed would leave the shelf, move in two ways or land on another.
-- A swinging handle shoves a body along its own line, and turns a handle that it meets. A sliding mug shoves a body the same way. Which way a handle turns is only tested.
-- The last mug can be added exactly when there's room for it, and only once.
-- Three stars are given exactly when the count is within par and no hint is recorded. Recording a result never lowers the stars on any shelf.
+- In a twist that's made, the chosen mug turns one step the chosen way, and every mug that's in the way moves as it's pushed.
+- No mug moves, or is blamed for a jam, unless a line of pushes leads to it from the twisted mug.
+- The mug that's blamed would leave the shelf, move in two ways or land on another, as its jam says. A twist is never refused if every push could be obeyed with each mug left in a place of its own on the shelf. Which of several mugs at fault gets the blame isn't proved.
+- A swinging handle shoves a body along its own line, and a sliding mug shoves a body, or a handle that it meets end on, the same way. Any other handle that's met turns the way that it's pressed.
+
+A round:
+
+- Until the last mug is on, its shelf jams and moves just as above. A refused twist changes nothing and costs nothing. Any other adds one to the count, and no twist adds or loses a mug.
+- A twist and then an Undo leave the shelf and the count as they were, and a second Undo goes where it would have gone without that twist. Longer runs of Undo are only tested.
+- Once a hint is recorded, nothing in that round clears it, and nothing but a hint records one.
+- The last mug can be added exactly when there's room for it. The other mugs stay put, the count stays the same, and nothing changes afterward.
+- The stars are just as Playing says, given the count, the par and the record of a hint. Recording a result keeps the better of the two for that shelf, and changes no other shelf's.
+
+Hints and par:
+
+- A way that the solver finds does make room, and no shorter way does. If it reports a dead end, there's no way at all. It may give up instead, and when it does so is only tested.
+- Every date's shelf has a par of at least four, which is the fewest twists that make room. That the packer finds a shelf at all is only tested.
+
+The compiler also checks that stars are only recorded by the step that adds the last mug.
 
 ## What's only tested
 
-- The way that a handle turns, against torques worked out in the plane, for every way that two mugs can meet.
-- The solver, which gives hints and par, against a search of every run of twists on small random shelves. It gives up after 5,000 arrangements, and the hint then says so.
-- That each of the eighteen shelves, and sixty days of daily ones, starts with no room and opens in just its par.
-- Undo, the one- and two-star results, and saving.
-- All that the page draws and says, including the mark on a jammed mug, and its mouse, touch and keys. One test plays all eighteen shelves by their hints.
+No proof covers what the page passes to the rules, or what it does with their answers.
 
-The sound is run in a test, but nothing checks how it sounds.
+- All that the page draws and says, and its mouse, touch and keys. Each kind of jam has its words and its mark read back. One test twists every mug of the eighteen shelves both ways, and compares the page with the rules, and another plays them all by their hints.
+- That the page records a hint when it shows one, and saves the right stars under the right name. The claims about its vars, in game.stet, are checked after each event of a test, and not in a release.
+- That the solver gets through 4,096 arrangements, and gives up on 8,192. Its limit is 5,000. No shelf in the game is known to reach that, so the words for giving up are tested apart from the page.
+- That each of the eighteen shelves starts with no room, and has the par that the solver finds.
+- That the daily shelves haven't changed: all of 2027's, one in 2028, and one as the page draws it in two time zones.
+
+Some proved rules are tested against plain models too: pushes against torques in the plane, twists on random shelves both with and without an edge in reach, a round against a list of its shelves, and the solver against a search of every run of twists.
+
+The sound is run in a test, but nothing checks how it sounds, or that its switch silences it.
 
 ## The code
 
 | In site/src | What it has |
 |-|-|
 | rules/ | The game, with no vars or views. Start with mug.stet, shelf.stet and chain.stet |
+| rules/proofs/ | The lemmas behind the claims of chain.stet and solver.stet |
 | game.stet, drag.stet, keys.stet, firing.stet, saved.stet | The page's state, and what changes it |
 | geometry.stet, glazes.stet, sound.stet | Places, colors and sounds |
 | views/ | The markup, with each file's styles beside it |
