@@ -107,3 +107,22 @@ test "a mug that would land on another is marked" with Clock = FakeClock { ms: 1
   expect tab.count(css(".doomed .turn[transform='translate(250.0 0.0) rotate(60.0) scale(1 1)']"))
     == 1
 }
+
+// This point is on the lower edge of the third mug's handle, and within its knob's reach.
+test "a tap that picks a mug doesn't also press the knob that appears under the finger" {
+  tab = open_game()
+  tab.finger_down(css("#shelf"), 205.0, 116.0)
+  tab.finger_up()
+  wait(1s)
+  expect tab.attribute(css("#mug-3"), "aria-pressed") == "true" and twists(tab) == "0"
+}
+
+test "a press that's dragged off a knob doesn't twist that knob's way" {
+  tab = open_game()
+  pick(tab, 3)
+  tab.point_at(css("#shelf"), 205.0, 116.0)
+  tab.pointer_down()
+  tab.point_at(css("#shelf"), 250.0, 0.0)
+  tab.pointer_up()
+  expect twists(tab) == "0"
+}
