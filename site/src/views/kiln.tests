@@ -1,0 +1,74 @@
+// What a press anywhere on the shelf may do.
+import math { tau }
+import test_tabs { BrowserTab, css, wait }
+import ../helpers { marked, open_game, twist, twists }
+import ../rules/levels
+
+with test_tabs
+
+const board = css("#shelf")
+
+type Pointer = mouse | finger
+
+fn press(tab: BrowserTab, pointer: Pointer, x: F64, y: F64) {
+  match pointer {
+    :mouse => {
+      tab.point_at(board, x, y)
+      tab.pointer_down()
+      tab.pointer_up()
+    }
+    :finger => {
+      tab.finger_down(board, x, y)
+      tab.finger_up()
+    }
+  }
+
+  wait(1s)
+}
+
+test "while no mug is picked, a press on any part of one picks it and does nothing else" {
+  set_time_limit(120s)
+  pointer = each(Pointer.all)
+  tab = open_game()
+  tab.set_frame_rate(4)
+  for number, mug in levels.all[0].shelf.mugs {
+    for cell in [mug.body, mug.handle()] {
+      // These are near the cell's six corners, which is where the knobs appear.
+      for corner in 0..6 {
+        angle = (F64(corner) + 0.5) * tau / 6.0
+        middle = geometry.center(cell)
+        press(tab, pointer, middle.x + 42.0 * angle.cos(), middle.y + 42.0 * angle.sin())
+        expect tab.attribute(css("#mug-{number + 1}"), "aria-pressed") == "true"
+        expect twists(tab) == "0" and marked(tab) == []
+
+        // This is on the bricks.
+        press(tab, pointer, -90.0, -70.0)
+        expect tab.count(css(".knob")) == 0
+      }
+    }
+  }
+}
+
+test "a control on the shelf does nothing unless a press both begins and ends on it" {
+  control = css(each(".knob-clockwise", ".knob-counterclockwise", ".room circle"))
+  (from, to) = each((control, css("h1")), (css("h1"), control))
+  tab = open_game()
+  twist(tab, 3, "counterclockwise")
+  tab.hover(from)
+  tab.pointer_down()
+  tab.hover(to)
+  tab.pointer_up()
+  tab.hover(css("h2"))
+  expect twists(tab) == "1" and marked(tab) == [] and tab.count(css(".stage-cold")) == 1
+}
+
+test "a tap that begins on a knob or on the outline does press it" {
+  tab = open_game()
+  tab.tap(css("#mug-3 .hollow"))
+  wait(1s)
+  tab.tap(css(".knob-counterclockwise"))
+  wait(1s)
+  expect twists(tab) == "1"
+  tab.tap(css(".room circle"))
+  expect tab.count(css(".piece")) == 5
+}
