@@ -70,7 +70,7 @@ test "a slanting outline is drawn the way that the last mug will face" {
   choose(tab, "3.")
   follow_hint(tab)
   place = tab.attribute(css(".room"), "transform") else "nowhere"
-  angle = tab.attribute(css(".room > g"), "transform") else "unturned"
+  angle = tab.attribute(css(".room g[transform]"), "transform") else "unturned"
   expect angle != "rotate(0.0)" and tab.count(css(".gap")) == 2
   tab.click("Add it and fire")
   expect drawn(tab, 5) == "{place} {angle}" and tab.count(css(".gap")) == 0

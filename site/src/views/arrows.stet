@@ -4,6 +4,7 @@ import ../geometry { pose_of }
 import ../rules/chain { Chain }
 import ../rules/hex { Spin }
 import ../rules/mug { Motion, Mug }
+import ./pressable { Pressable }
 
 // Each knob sits on a corner of the grid beside the handle, where it hides no mug. The bench has
 // buttons that do the same, so screen readers are spared these.
@@ -21,15 +22,15 @@ view Knob(spin: Spin) {
       class="knob knob-{spin.name}"
       role="presentation"
       class.hinted={game.hinted_spin == spin}
-      on.pointerdown={event.stop_propagation()}
       on.mousedown.prevent={}
       on.pointermove={if not event.touch { game.aim(spin) }}
       on.pointerleave={game.stop_aiming()}
-      on.click={game.twist_selected(spin)}
     >
-      <circle class="reach" r="33"/>
-      <circle class="face" r="23"/>
-      <path d="M-12 3Q0 -3 12 2M5.5 -8L12 2L1.5 8"/>
+      <Pressable on.press={game.twist_selected(spin)}>
+        <circle class="reach" r="33"/>
+        <circle class="face" r="23"/>
+        <path d="M-12 3Q0 -3 12 2M5.5 -8L12 2L1.5 8"/>
+      </Pressable>
     </g>
   </g>
 }
