@@ -72,3 +72,15 @@ test "a tap that begins on a knob or on the outline does press it" {
   tab.tap(css(".room circle"))
   expect tab.count(css(".piece")) == 5
 }
+
+test "on a phone, a tap that clears a jam while there's room twists nothing" {
+  tab = open_game()
+  tab.resize(375, 667)
+  twist(tab, 3, "counterclockwise")
+  twist(tab, 1, "counterclockwise")
+  expect marked(tab) == [1]
+
+  // This is the rim of the fourth mug, by its handle.
+  press(tab, :finger, 110.0, 173.0)
+  expect twists(tab) == "1" and tab.attribute(css("#mug-4"), "aria-pressed") == "true"
+}
