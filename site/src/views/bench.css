@@ -61,27 +61,34 @@ dd { margin: 0; font: 700 2.2rem / 1.1 var(--font-heading); font-variant-numeric
   .waiting { display: none }
 }
 
+/* The kiln takes the height that the bench leaves, so no message may change the bench's. */
 @media (max-width: 50rem) {
   .bench {
     position: relative;
-    justify-content: space-between;
+    display: grid;
+    align-content: space-between;
     gap: 0.4rem;
     min-height: 16.5rem;
     padding: 0.75rem 1rem;
   }
 
+  hgroup { grid-area: 1 / 1 }
   h2 { margin-block: 0 0.3rem; font-size: 1.4rem }
   .note { min-height: 2lh; font-size: 0.875rem; line-height: 1.3 }
   .tally { position: absolute; top: 0.75rem; right: 0.4rem }
   .tally div { flex: none; padding-inline: 0.6rem }
   dd { font-size: 1.4rem }
-  #message { min-height: 3.25rem; padding-block: 0.25rem; font-size: 0.875rem; line-height: 1.25 }
+  #message { height: 3.25rem; min-height: 0; padding-block: 0; font-size: 0.875rem; line-height: 1.2 }
 
   /* The last mug isn't drawn here, and its button takes the place of the message. */
   .last-mug:not(.eager), .waiting { display: none }
-  .last-mug { flex: none; justify-items: stretch }
+  .last-mug { justify-items: stretch }
   .last-mug > :last-child { min-height: 3.25rem }
-  .eager + #message:not(.jammed) { position: absolute; opacity: 0; pointer-events: none }
+  .eager + #message:not(.jammed) { opacity: 0; pointer-events: none }
+
+  /* A jam's message then takes the place of the note. */
+  .eager + #message { grid-area: 1 / 1; align-self: end; height: auto; padding-block: 0.2rem }
+  .bench:has(.eager + .jammed) .note { visibility: hidden }
 
   .controls { gap: 0.15rem }
   .twisters button { min-height: 2.75rem }
