@@ -75,6 +75,17 @@ test "a long drag is one twist, and is drawn no further than that" {
   expect drawn(tab, 2) == "translate(0.0 86.6) rotate(0.0)" and twists(tab) == "1"
 }
 
+test "a drag that goes more than halfway round twists the way that it went" {
+  tab = open_game()
+
+  // This takes the third mug's handle down, round the bottom and up to the top.
+  pull_handle(tab, 300.0, 187.0)
+  tab.point_at(board, 390.0, 87.0)
+  tab.point_at(board, 300.0, -13.0)
+  let_go(tab)
+  expect drawn(tab, 3) == twisted and twists(tab) == "1"
+}
+
 test "a touch that's canceled twists nothing, and the next one works" {
   tab = open_game()
   tab.finger_down(board, 200.0, 87.0)
