@@ -1,7 +1,9 @@
 // On the first shelf, the third mug's body is at (300, 87) and its handle is at (200, 87). The
 // handle can swing down to (250, 173), and jams if it swings up.
+import math { tau }
+import random
 import test_tabs { BrowserTab, css, wait }
-import ./helpers { drawn, message, open_game, pick, twists }
+import ./helpers { drawn, marked, message, open_game, pick, twists }
 
 with test_tabs
 
@@ -84,6 +86,31 @@ test "a drag that goes more than halfway round twists the way that it went" {
   tab.point_at(board, 300.0, -13.0)
   let_go(tab)
   expect drawn(tab, 3) == twisted and twists(tab) == "1"
+}
+
+test "however a drag winds round a mug, it twists the way that it has gone in all" {
+  set_time_limit(120s)
+  tab = open_game()
+  tab.set_frame_rate(4)
+  var rng = random.new(1)
+  for _ in 0..16 {
+    // The second mug is at (0, 87), with its handle at 300 degrees. Its counterclockwise twist
+    // jams.
+    tab.point_at(board, 50.0, 0.0)
+    tab.pointer_down()
+    var degrees = 0
+    for _ in 0..1 + rng.below(8) {
+      degrees += (rng.below(7) - 3) * 50
+      angle = F64(300 + degrees) * tau / 360.0
+      tab.point_at(board, 80.0 * angle.cos(), 86.6 + 80.0 * angle.sin())
+    }
+
+    tab.pointer_up()
+    expect twists(tab) == if degrees > 0 { "1" } else { "0" }
+    expect marked(tab) == if degrees < 0 { [2] } else { [] }
+    tab.press("r")
+    wait(1s)
+  }
 }
 
 test "a touch that's canceled twists nothing, and the next one works" {
