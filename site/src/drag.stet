@@ -8,7 +8,7 @@ import ./rules/shelf { Shelf }
 const slack = 0.12
 const enough = 0.45
 
-type Grip { pointer: Int, mug: Int, from: Point, shelf: Shelf }
+type Grip { pointer: Int, mug: Int, from: Point, shelf: Shelf, degrees: F64 = 0.0 }
 
 var grip: Grip? = none
 
@@ -48,11 +48,13 @@ pub fn cancel(pointer: Int) {
 // A key can change the shelf or the selection in the middle of a drag, which ends it.
 fn is_current(held: Grip) -> Bool { game.selected == held.mug and game.shelf == held.shelf }
 
-// How many twists clockwise this pointer has dragged its mug, if it holds one.
+// Follows a pointer that holds a mug, and returns how many twists clockwise it has dragged it.
 fn swing_to(pointer: Int, to: Point) -> F64? {
   held = try @grip
   if held.pointer != pointer or not is_current(held) { return none }
-  swept_angle(game.shelf.mugs[held.mug], held.from, to) / degrees_per_twist
+  degrees = swept_angle(game.shelf.mugs[held.mug], held.from, to, held.degrees)
+  @grip = Grip { ..held, degrees }
+  degrees / degrees_per_twist
 }
 
 fn spin_of(swing: F64) -> Spin {

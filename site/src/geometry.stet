@@ -86,14 +86,15 @@ pub fn cell_at(cells: [Cell], point: Point) -> Cell? {
   try near.min_by(cell => center(cell).distance_to(point))
 }
 
-// How far clockwise a drag goes round a mug, in degrees.
-pub fn swept_angle(mug: Mug, from: Point, to: Point) -> F64 {
+// How far clockwise a drag goes round a mug, in degrees. Its two ends don't say which way round it
+// went, so this carries on from the answer for its last move, which is `so_far`.
+pub fn swept_angle(mug: Mug, from: Point, to: Point, so_far: F64) -> F64 {
   axis = center(mug.body)
 
   // A grip near the middle has no leverage, so it drags the handle instead.
   start = if axis.distance_to(from) < shortest_lever { center(mug.handle()) } else { from }
   end = Point { x: start.x + to.x - from.x, y: start.y + to.y - from.y }
-  short_turn(axis.bearing_to(start), axis.bearing_to(end))
+  so_far + short_turn(axis.bearing_to(start) + so_far, axis.bearing_to(end))
 }
 
 fn Point.bearing_to(self, other: Point) -> F64 { (other.y - @y).atan2(other.x - @x) * 360.0 / tau }
