@@ -1,4 +1,4 @@
-import test_tabs { css }
+import test_tabs { BrowserTab, css }
 import ./helpers {
   all_drawn, choose, fire, follow_hint, marked, message, open_game, pick, places, twist, twists,
 }
@@ -52,6 +52,24 @@ test "Enter picks the focused mug again after a hint has picked another" {
   expect tab.attribute(css("#mug-2"), "aria-pressed") == "false"
   tab.press("enter")
   expect tab.attribute(css("#mug-2"), "aria-pressed") == "true"
+}
+
+// A browser sends these to the focused element when its window is left and come back to, and a
+// test's `hide` and `show` don't.
+fn go_away_and_return(tab: BrowserTab) {
+  focused = css(":focus")
+  tab.fire_event(focused, "blur")
+  tab.fire_event(focused, "focus")
+}
+
+test "a hint is still there after a look at another window" {
+  tab = open_game()
+  pick(tab, 2)
+  tab.press("h")
+  go_away_and_return(tab)
+  expect message(tab) == "Twist the ringed mug counterclockwise. Room is 1 twist away."
+  tab.press("left")
+  expect message(tab) == "There's room for one more!"
 }
 
 test "a hint at a dead end says so, and Undo gets out of it" {
