@@ -72,6 +72,25 @@ test "a hint is still there after a look at another window" {
   expect message(tab) == "There's room for one more!"
 }
 
+test "leaving the window and coming back changes nothing, whichever mug has the focus" {
+  tab = open_game()
+  tab.set_frame_rate(4)
+  pick(tab, each(1..=4))
+  for _ in 0..2 { tab.press(each("h", "right", "z")) }
+  (screen, picked) = (tab.screen(), tab.name_of(css(".piece[aria-pressed=true]")))
+  go_away_and_return(tab)
+  expect tab.screen() == screen and tab.name_of(css(".piece[aria-pressed=true]")) == picked
+}
+
+test "a mug that lost the focus to something in the page is picked when it gets it back" {
+  tab = open_game()
+  pick(tab, 2)
+  go_away_and_return(tab)
+  tab.click("Hint")
+  pick(tab, 2)
+  expect tab.attribute(css("#mug-2"), "aria-pressed") == "true"
+}
+
 test "a hint at a dead end says so, and Undo gets out of it" {
   tab = open_game()
   choose(tab, "18.")
