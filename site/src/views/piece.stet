@@ -14,6 +14,20 @@ table finish_at(stage: Stage) -> Finish {
   :cooling or :done => :glazed
 }
 
+// When the window is left, a mug gets a blur but keeps the focus. The focus event that it gets on
+// the way back isn't a pick, and mustn't undo a hint's.
+var kept_focus: Int? = none
+
+fn note_blur(mug: Int) {
+  has_focus = Window.find("#mug-{mug + 1}", "id").any(((_, is_focused)) => is_focused)
+  @kept_focus = if has_focus { mug } else { none }
+}
+
+fn pick_by_focus(mug: Int) {
+  if @kept_focus != mug { game.select(mug) }
+  @kept_focus = none
+}
+
 pub view Piece(number: Int, mug: Mug, target: Pose) {
   var pose = target
 
@@ -43,7 +57,8 @@ pub view Piece(number: Int, mug: Mug, target: Pose) {
     tabindex={if game.round.is_loaded { -1 } else { 0 }}
     aria-label="Mug {number + 1}, handle {mug.facing.label}"
     aria-pressed={game.selected == number}
-    on.focus={game.select(number)}
+    on.blur={note_blur(number)}
+    on.focus={pick_by_focus(number)}
     on.click={game.select(number)}
     on.keydown.enter={game.select(number)}
     on.keydown.space.prevent={game.select(number)}
