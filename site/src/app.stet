@@ -2,11 +2,14 @@ import icons { Icon }
 import ./game
 import ./keys
 import ./saved
+import ./speaker { BrowserSpeaker, Speaker }
 import ./views/bench { Bench }
 import ./views/dresser { Dresser }
 import ./views/help { Help }
 import ./views/kiln { Kiln }
 import ./views/panel { Panel }
+
+with Speaker = BrowserSpeaker {}
 
 // Stars are only saved by the step that adds the last mug.
 claim never uses saved.record except [game.load]

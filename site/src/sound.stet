@@ -1,9 +1,6 @@
 // The sounds, which are all synthesized.
-import browser
 import ./saved
-
-// A browser allows sound only after a click or a key press, so this is made for the first note.
-var audio: AudioContext? = none
+import ./speaker { Note, Speaker }
 
 // These are pentatonic, so that any run of them is in tune.
 const pitches = [1046.5, 1174.7, 1318.5, 1568.0, 1760.0, 2093.0]
@@ -27,20 +24,6 @@ pub fn ping(mugs: Int) {
   }
 }
 
-// Pottery rings with an overtone that isn't a whole multiple of its pitch.
 fn ring(pitch: F64, delay: F64 = 0.0, seconds: F64 = 0.2, volume: F64 = 0.07) {
-  if not saved.has_sound or not window.supports("AudioContext") { return }
-  if @audio is none { @audio = AudioContext() }
-  context = @audio else return
-  start = context.current_time + delay
-  for (multiple, share) in [(1.0, 1.0), (2.76, 0.3)] {
-    tone = OscillatorNode(context, frequency: pitch * multiple)
-    envelope = GainNode(context)
-    envelope.gain.set_value_at_time(volume * share, start)
-    envelope.gain.exponential_ramp_to_value_at_time(0.0005, start + seconds)
-    tone.connect(envelope)
-    envelope.connect(context.destination)
-    tone.start(start)
-    tone.stop(start + seconds)
-  }
+  if saved.has_sound { Speaker.play(Note { pitch, delay, seconds, volume }) }
 }

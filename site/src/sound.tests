@@ -1,4 +1,4 @@
-import test_tabs { css, open_tab }
+import test_tabs { css, open_tab, wait }
 import ./helpers { fire, twist }
 
 with test_tabs
@@ -19,4 +19,22 @@ test "the sound stays off once it's turned off" {
   tab.click("Sound")
   tab.reload()
   expect tab.attribute("Sound", "aria-pressed") == "false"
+}
+
+// This has the notes that were played since it was last hushed.
+shared type FakeSpeaker { notes: List<Note> = [] }
+
+FakeSpeaker is Speaker {
+  fn play(edit self, note: Note) { @notes.push(note) }
+  fn hush(edit self) { @notes.clear() }
+}
+
+test "turning the sound off as the kiln cools stops its chimes" with Speaker = FakeSpeaker {} {
+  tab = open_tab("/")
+  twist(tab, 3, "counterclockwise")
+  tab.click("Add it and fire")
+  wait(3300ms)
+  expect tab.is_visible("Cooling…") and Speaker.notes.any(note => note.delay >= 0.5)
+  tab.click("Sound")
+  expect Speaker.notes.is_empty()
 }
