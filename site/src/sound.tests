@@ -38,3 +38,24 @@ test "turning the sound off as the kiln cools stops its chimes" with Speaker = F
   tab.click("Sound")
   expect Speaker.notes.is_empty()
 }
+
+test "nothing sounds while the switch is off, whenever and wherever it was pressed"
+    with Speaker = FakeSpeaker {} {
+  (tab, other) = (open_tab("/"), open_tab("/"))
+  switched = each(tab, other)
+  off_at = each(0..5)
+  tab.focus(css("#mug-3"))
+
+  // These are a jam, a twist, and then a firing's clink and its chimes.
+  for step, (key, time) in [("right", 0s), ("left", 0s), ("f", 800ms), ("z", 2500ms), ("z", 3s)] {
+    if step == off_at { switched.click("Sound") }
+    tab.press(key)
+    wait(time + 50ms)
+    expect Speaker.notes.is_empty() == (step >= off_at)
+  }
+
+  switched.click("Sound")
+  tab.click("Play it again")
+  twist(tab, 3, "counterclockwise")
+  expect Speaker.notes.size == 1
+}
