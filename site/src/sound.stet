@@ -24,6 +24,13 @@ pub fn ping(mugs: Int) {
   }
 }
 
+// Notes are played ahead of time, so the switch has to stop those as well as the ones to come.
+task obey_switch {
+  run while not saved.has_sound
+
+  Speaker.hush()
+}
+
 fn ring(pitch: F64, delay: F64 = 0.0, seconds: F64 = 0.2, volume: F64 = 0.07) {
   if saved.has_sound { Speaker.play(Note { pitch, delay, seconds, volume }) }
 }

@@ -14,14 +14,16 @@ pub port Speaker {
 // A browser allows sound only after a click or a key press, so this is made for the first note.
 var audio: AudioContext? = none
 
+// Every note goes through this, so that all of them can be cut off at once.
+var output: GainNode? = none
+
 pub data BrowserSpeaker {}
 
 pub BrowserSpeaker is Speaker {
   // Pottery rings with an overtone that isn't a whole multiple of its pitch.
   fn play(self, note: Note) {
     if not window.supports("AudioContext") { return }
-    if speaker.audio is none { speaker.audio = AudioContext() }
-    context = speaker.audio else return
+    (context, destination) = switch_on()
     start = context.current_time + note.delay
     for (multiple, share) in [(1.0, 1.0), (2.76, 0.3)] {
       tone = OscillatorNode(context, frequency: note.pitch * multiple)
@@ -29,11 +31,23 @@ pub BrowserSpeaker is Speaker {
       envelope.gain.set_value_at_time(note.volume * share, start)
       envelope.gain.exponential_ramp_to_value_at_time(0.0005, start + note.seconds)
       tone.connect(envelope)
-      envelope.connect(context.destination)
+      envelope.connect(destination)
       tone.start(start)
       tone.stop(start + note.seconds)
     }
   }
 
-  fn hush(self) {}
+  fn hush(self) {
+    if speaker.output is some(node) { node.disconnect() }
+    speaker.output = none
+  }
+}
+
+fn switch_on() -> (AudioContext, GainNode) {
+  context = @audio else AudioContext()
+  node = @output else GainNode(context)
+  node.connect(context.destination)
+  @audio = context
+  @output = node
+  (context, node)
 }
