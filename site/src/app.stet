@@ -1,6 +1,7 @@
 import icons { Icon }
 import ./game
 import ./keys
+import ./rules/progress { Progress }
 import ./saved
 import ./speaker { BrowserSpeaker, Speaker }
 import ./views/bench { Bench }
@@ -13,6 +14,7 @@ with Speaker = BrowserSpeaker {}
 
 // Stars are only saved by the step that adds the last mug.
 claim never uses saved.record except [game.load]
+claim never uses Progress.record except [game.load]
 
 type Overlay = dresser | help
 

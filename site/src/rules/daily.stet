@@ -21,7 +21,7 @@ const search_limit = 60
 const steps_in_a_climb = 100
 
 pub fn level(date: Date) -> Level {
-  claim result.par >= least_par
+  claim result.par >= 4
   claim solver.is_par(result.shelf, result.par)
   claim result.id == :daily(date)
 
