@@ -9,9 +9,18 @@ There are eighteen shelves, and a new one each day. It's written in Stet, whose 
     stet prove          # proves the claims
     stet release        # writes the site to site/dist
 
+## Open questions
+
+The brief doesn't settle these, so they're for the owner.
+
+- **Should a half-played shelf be kept?** A reload, Restart, or choosing any shelf in the dresser, even the one that's open, drops it without asking, and Undo can't bring it back. It could be saved, or Restart could be made undoable.
+- **Should Restart wipe out a hint?** It does, so a player can take every hint, restart, and earn three stars. The hint could be remembered for the shelf instead.
+- **Should a phone that's held sideways have a layout of its own?** There the jam's words and the buttons need a scroll, and a swipe on the kiln doesn't scroll.
+- **Should the game be playable by ear?** A screen reader is told why a twist jammed, but not which mug is marked, or where the mugs and gaps are.
+
 ## Playing
 
-Drag a mug round to twist it, or pick it and press an arrow. Pointing at an arrow on the shelf shows what it would do. On a keyboard, Tab picks a mug, ← and → twist it, Z undoes, H gives a hint, R restarts and F fires.
+Drag a mug round to twist it, or pick it and press an arrow. A drag is one twist, however far it goes. Pointing at an arrow on the shelf shows what it would do. On a keyboard, Tab picks a mug, ← and → twist it, Z undoes, H gives a hint, R restarts and F fires.
 
 Par is the fewest twists that make room. Matching it without a hint earns three stars, coming within two earns two, and any firing earns one. Jams and undone twists aren't counted, and Undo goes back up to 1,000 twists. Undo doesn't take back a hint, but Restart does, and being told of a dead end costs nothing. The browser keeps your best stars, but not a shelf that's half played. A visit starts at the first shelf that you haven't fired.
 
@@ -64,14 +73,15 @@ The compiler also checks that stars are only recorded by the step that adds the 
 No proof covers what the page passes to the rules, or what it does with their answers.
 
 - All that the page draws and says, and its mouse, touch and keys. Each kind of jam has its words and its mark read back. One test twists every mug of the eighteen shelves both ways, and compares the page with the rules, and another plays them all by their hints.
+- That a tap only picks a mug, that a drag twists the way that it went, that no message moves the shelf, and that leaving the window changes nothing.
 - That the page records a hint when it shows one, and saves the right stars under the right name. The claims about its vars, in game.stet, are checked after each event of a test, and not in a release.
-- That the solver gets through 4,096 arrangements, and gives up on 8,192. Its limit is 5,000. No shelf in the game is known to reach that, so the words for giving up are tested apart from the page.
+- That the solver gets through 4,096 arrangements, and gives up on 8,192. Its limit is 5,000. No shelf in the game is known to need more than about 200, so the words for giving up are tested apart from the page.
 - That each of the eighteen shelves starts with no room, and has the par that the solver finds.
 - That the daily shelves haven't changed: all of 2027's, one in 2028, and one as the page draws it in two time zones.
 
 Some proved rules are tested against plain models too: pushes against torques in the plane, twists on random shelves both with and without an edge in reach, a round against a list of its shelves, and the solver against a search of every run of twists.
 
-The sound is run in a test, but nothing checks how it sounds, or that its switch silences it.
+The sound's switch is tested against a fake speaker. The real one is run in a test, but nothing checks what comes out of it.
 
 ## The code
 
@@ -80,7 +90,7 @@ The sound is run in a test, but nothing checks how it sounds, or that its switch
 | rules/ | The game, with no vars or views. Start with mug.stet, shelf.stet and chain.stet |
 | rules/proofs/ | The lemmas behind the claims of chain.stet and solver.stet |
 | game.stet, drag.stet, keys.stet, firing.stet, saved.stet | The page's state, and what changes it |
-| geometry.stet, glazes.stet, sound.stet | Places, colors and sounds |
+| geometry.stet, glazes.stet, sound.stet, speaker.stet | Places, colors and sounds |
 | views/ | The markup, with each file's styles beside it |
 
 The page uses Stet's look, icons, dialog, shortcuts and undo. It leaves out toasts, because a jam's message has to stay for as long as its mark does, and tooltips, because its few buttons without words have familiar icons.
