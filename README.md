@@ -9,20 +9,21 @@ There are eighteen shelves, and a new one each day. It's written in Stet, whose 
     stet prove          # proves the claims
     stet release        # writes the site to site/dist
 
-## Open questions
-
-The brief doesn't settle these, so they're for the owner.
-
-- **Should a half-played shelf be kept?** A reload, Restart, or choosing any shelf in the dresser, even the one that's open, drops it without asking, and Undo can't bring it back. It could be saved, or Restart could be made undoable.
-- **Should Restart wipe out a hint?** It does, so a player can take every hint, restart, and earn three stars. The hint could be remembered for the shelf instead.
-- **Should a phone that's held sideways have a layout of its own?** There the jam's words and the buttons need a scroll, and a swipe on the kiln doesn't scroll.
-- **Should the game be playable by ear?** A screen reader is told why a twist jammed, but not which mug is marked, or where the mugs and gaps are.
-
 ## Playing
 
 Drag a mug round to twist it, or pick it and press an arrow. A drag is one twist, however far it goes. Pointing at an arrow on the shelf shows what it would do. On a keyboard, Tab picks a mug, ← and → twist it, Z undoes, H gives a hint, R restarts and F fires.
 
-Par is the fewest twists that make room. Matching it without a hint earns three stars, coming within two earns two, and any firing earns one. Jams and undone twists aren't counted, and Undo goes back up to 1,000 twists. Undo doesn't take back a hint, but Restart does, and being told of a dead end costs nothing. The browser keeps your best stars, but not a shelf that's half played. A visit starts at the first shelf that you haven't fired.
+Par is the fewest twists that make room. Matching it without a hint earns three stars, coming within two earns two, and any firing earns one. Jams and undone twists aren't counted, and Undo goes back up to 1,000 twists. Undo doesn't take back a hint, but Restart does, and being told of a dead end costs nothing.
+
+The browser keeps your best stars, and each shelf's half-played round: its mugs, its count, what Undo can take back, and whether a hint was taken.
+
+- Choosing a shelf resumes it, even if it's the open one. The dresser marks those that have twists kept.
+- A visit opens the shelf that was last open, with nothing picked or marked. If that round was fired, or its day has left the dresser, it opens the first shelf that you haven't fired.
+- Firing and Restart drop that shelf's round alone.
+- With two tabs, the later change to a shelf's round is kept.
+- A kept round that can't be read, or that the rules don't allow, is dropped. The stars and other rounds stay.
+
+A screen reader is told the number of the mug that a jam marks or a hint rings, and the row and column of each mug's body and each free cell. Rows count from 1 at the top. Columns count half cells from 1 at the shelf's leftmost cell, so neighbors in a row are two apart.
 
 ## The rules
 
