@@ -1,5 +1,5 @@
 import test_tabs { BrowserTab, css, wait }
-import ./helpers { choose, drawn, fire, follow_hint, open_game, twist, twists }
+import ./helpers { choose, drawn, fire, follow_hint, marked, open_game, twist, twists }
 
 with test_tabs
 
@@ -74,6 +74,15 @@ test "a slanting outline is drawn the way that the last mug will face" {
   expect angle != "rotate(0.0)" and tab.count(css(".gap")) == 2
   tab.click("Add it and fire")
   expect drawn(tab, 5) == "{place} {angle}" and tab.count(css(".gap")) == 0
+}
+
+test "lighting the kiln clears a jam's marks" {
+  tab = open_with_room()
+  twist(tab, 3, "counterclockwise")
+  expect marked(tab).size == 1 and tab.count(css(".forecast")) == 1
+  fire(tab)
+  expect marked(tab) == [] and tab.count(css(".forecast, .knob")) == 0
+  expect tab.name_of(css(".outcome .stars")) == "3 of 3 stars"
 }
 
 test "nothing can be moved or added during a firing" {

@@ -37,6 +37,9 @@ pub live is_jammed = @attempt?.was_refused else false
 tested claim if @is_jammed { @jam is not none }
 tested claim if @hinted_spin is not none { @round.was_hinted }
 
+// Nothing is picked or marked in a lit kiln.
+tested claim if @round.is_loaded { @selected is none and @attempt is none and @hint is none }
+
 // The round is of this level, and the kiln is lit just when the round is over.
 tested claim @shelf.cells == @level.shelf.cells
 tested claim @round.is_loaded == (firing.stage != :cold)
