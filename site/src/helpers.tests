@@ -66,6 +66,20 @@ pub fn marked(tab: BrowserTab) -> List<Int> {
   mugs
 }
 
+// The cell and the side at which the shelf shows a mug going over the edge.
+pub fn crossing(tab: BrowserTab) -> Text? {
+  if tab.count(css("#shelf .crossing")) == 0 { return none }
+  tab.attribute(css("#shelf .crossing"), "transform")
+}
+
+// Whether the shelf has a "!", and no arrow is drawn after it, and so over it.
+pub fn is_warning_on_top(tab: BrowserTab) -> Bool {
+  earlier = "#shelf :is(.warning, :has(.warning))"
+  arrow = ":is(.turn, .slide, .crossing)"
+  tab.count(css("#shelf .warning")) == 1
+    and tab.count(css("{earlier} ~ {arrow}, {earlier} ~ * {arrow}")) == 0
+}
+
 pub fn twists(tab: BrowserTab) -> Text { tab.texts(css("#twists")).join("") }
 
 pub fn message(tab: BrowserTab) -> Text { tab.texts(css("#message")).join("") }

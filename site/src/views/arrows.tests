@@ -1,6 +1,9 @@
 import clock { FakeClock }
 import test_tabs { css, wait }
-import ../helpers { all_drawn, choose, drawn, marked, message, open_game, pick, twist, twists }
+import ../helpers {
+  all_drawn, choose, crossing, drawn, is_warning_on_top, marked, message, open_game, pick, twist,
+  twists,
+}
 
 with test_tabs
 
@@ -58,6 +61,31 @@ test "each knob is on the side that it swings the handle to" {
   up = tab.bounding_box(css(".knob-clockwise"))
   down = tab.bounding_box(css(".knob-counterclockwise"))
   expect up.y + up.height < down.y
+}
+
+test "a jam over the edge says whether it's just the handle, and shows where it would cross" {
+  tab = open_game()
+  choose(tab, "4.")
+
+  // The first mug would slide into the top row's free cell, with its handle out at the upper right.
+  twist(tab, 2, "clockwise")
+  expect message(tab) == "Jammed! The marked mug's handle would go off the shelf."
+  expect marked(tab) == [1] and crossing(tab) == "translate(50.0 0.0) rotate(300)"
+
+  twist(tab, 3, "clockwise")
+  expect message(tab) == "Jammed! The marked mug's handle would go off the shelf."
+  expect marked(tab) == [3] and crossing(tab) == "translate(300.0 86.6) rotate(300)"
+
+  twist(tab, 1, "clockwise")
+  expect message(tab) == "Jammed! The marked mug would go off the shelf."
+  expect marked(tab) == [5] and crossing(tab) is not none
+}
+
+test "the arrow of a shoved mug doesn't hide its warning" {
+  tab = open_game()
+  choose(tab, "4.")
+  twist(tab, 2, "clockwise")
+  expect is_warning_on_top(tab)
 }
 
 test "a mug that would move in two ways is marked, and has an arrow for each" {
