@@ -1,7 +1,10 @@
 import test_tabs { BrowserTab, css }
 import ./helpers {
-  all_drawn, choose, fire, follow_hint, marked, message, open_game, pick, places, twist, twists,
+  all_drawn, choose, crossing, fire, follow_hint, is_warning_on_top, marked, message, open_game,
+  pick, places, twist, twists,
 }
+import ./rules/hex { Direction }
+import ./rules/shelf { Shelf }
 
 with test_tabs
 
@@ -150,6 +153,33 @@ test "following the hints fires every shelf at par" {
   expect tab.texts(css("#totals")) == ["18 of 18 shelves fired, with 36 of 54 stars."]
 }
 
+// The words and the picture have to agree with where the marked mug would end up.
+fn expect_jam_is_clear(tab: BrowserTab, shelf: Shelf, refused: Twist, jam: Jam) {
+  expect is_warning_on_top(tab)
+  if jam.cause != :off_shelf {
+    expect crossing(tab) is none and not message(tab).contains("off the shelf")
+    return
+  }
+
+  before = shelf.mugs[jam.mug]
+  after = before.after(chain.follow(shelf, refused).motions[jam.mug])
+  stays_on = shelf.cells.has(after.body)
+  part = if stays_on { "mug's handle" } else { "mug" }
+  expect message(tab) == "Jammed! The marked {part} would go off the shelf."
+
+  // The side that's shown lies between the body's last cell on the shelf and the part that's off
+  // it.
+  (inside, outside) = if stays_on {
+    (after.body, after.handle())
+  } else {
+    (before.body, after.body)
+  }
+
+  side = Direction.all.first_where(it => inside.step(it) == outside) else panic("they're neighbors")
+  y = (F64(inside.row) * 86.6).to_fixed(1)
+  expect crossing(tab) == "translate({inside.column * 50}.0 {y}) rotate({Int(side) * 60})"
+}
+
 test "the page makes or marks every twist of every shelf as the rules do" {
   set_time_limit(120s)
   chosen = each(levels.all)
@@ -166,6 +196,11 @@ test "the page makes or marks every twist of every shelf as the rules do" {
       twist(tab, mug + 1, spin.name)
       expect marked(tab) == if refusal is some(it) { [it.mug + 1] } else { [] }
       expect all_drawn(tab) == places(model) and twists(tab) == "{made}"
+      if refusal is some(jam) {
+        expect_jam_is_clear(tab, model, Twist { mug, spin }, jam)
+      } else {
+        expect crossing(tab) is none
+      }
     }
   }
 }
