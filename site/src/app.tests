@@ -1,5 +1,5 @@
 import test_tabs { css, wait }
-import ./helpers { choose, drawn, message, open_game, pick, twist, twists }
+import ./helpers { choose, drawn, marked, message, open_game, pick, twist, twists }
 
 with test_tabs
 
@@ -28,8 +28,8 @@ test "a jam moves nothing, costs nothing, and marks the mug that caused it" {
 
   // The third mug's handle turns the first one's, which has nowhere to go.
   twist(tab, 3, "clockwise")
-  expect message(tab) == "Jammed! The marked mug would go off the shelf."
-  expect tab.count(css(".culprit")) == 1 and tab.count(css("#mug-1.culprit .warning")) == 1
+  expect message(tab) == "Jammed! The marked mug's handle would go off the shelf."
+  expect marked(tab) == [1]
   expect List.filled_by(4, i => drawn(tab, i + 1)) == before
   expect twists(tab) == "0" and tab.is_disabled("Undo")
 

@@ -45,7 +45,7 @@ test "a drag into a jam gives a little, and is refused" {
   expect drawn(tab, 3) == "translate(300.0 86.6) rotate(192.0)"
   let_go(tab)
   expect drawn(tab, 3) == untwisted and twists(tab) == "0"
-  expect message(tab) == "Jammed! The marked mug would go off the shelf."
+  expect message(tab) == "Jammed! The marked mug's handle would go off the shelf."
 }
 
 test "a drag is dropped if a key moves the mug meanwhile" {

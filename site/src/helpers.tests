@@ -57,12 +57,17 @@ pub fn places(shelf: Shelf) -> List<Text> {
   })
 }
 
-// The mugs that are marked as the cause of a jam.
+// The mugs that are marked as the cause of a jam. Each is red, and has a "!" on its body's cell.
 pub fn marked(tab: BrowserTab) -> List<Int> {
   mugs = List
     .filled_by(tab.count(css(".piece")), i => i + 1)
-    .filter(mug => tab.count(css("#mug-{mug}.culprit .warning")) == 1)
+    .filter(mug => tab.count(css("#mug-{mug}.culprit")) == 1)
   expect tab.count(css(".culprit")) == mugs.size and tab.count(css(".warning")) == mugs.size
+  for mug in mugs {
+    place = tab.attribute(css("#mug-{mug} .pot"), "transform")
+    expect tab.attribute(css("g:has(> .warning)"), "transform") == place
+  }
+
   mugs
 }
 

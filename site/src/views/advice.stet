@@ -1,12 +1,14 @@
 // The line on the bench that says what has happened, or what to do next.
 import ../game
 import ../rules/chain { Cause }
+import ../rules/crossing
 import ../rules/solver { Answer }
 
-table jam_message(cause: Cause) -> Str {
-  :off_shelf => "The marked mug would go off the shelf."
-  :two_ways  => "The marked mug would have to move in two ways at once."
-  :same_cell => "The marked mug would end up in the same cell as another."
+table jam_message(cause: Cause, body_stays_on: Bool) -> Str {
+  :off_shelf | true  => "The marked mug's handle would go off the shelf."
+  :off_shelf | false => "The marked mug would go off the shelf."
+  :two_ways  | _     => "The marked mug would have to move in two ways at once."
+  :same_cell | _     => "The marked mug would end up in the same cell as another."
 }
 
 fn hint_message(answer: Answer) -> Text {
@@ -21,8 +23,10 @@ fn hint_message(answer: Answer) -> Text {
 }
 
 pub fn advice() -> Text {
-  if game.jam is some(jam) {
-    return "{if game.is_jammed { "Jammed!" } else { "That way jams." }} {jam_message(jam.cause)}"
+  if game.outlook is some(outlook) and outlook.jam is some(jam) {
+    body_stays_on = crossing.find(game.shelf, outlook)?.body_stays_on else true
+    opening = if game.is_jammed { "Jammed!" } else { "That way jams." }
+    return "{opening} {jam_message(jam.cause, body_stays_on)}"
   }
 
   if game.hint is some(answer) { return hint_message(answer) }

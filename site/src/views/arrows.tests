@@ -24,14 +24,14 @@ test "a jam is foretold while it's pointed at, and stays marked once it's tried"
   tab = open_game()
   tab.click(css("#mug-3 .hollow"))
   tab.hover(css(".knob-clockwise"))
-  expect message(tab) == "That way jams. The marked mug would go off the shelf."
+  expect message(tab) == "That way jams. The marked mug's handle would go off the shelf."
   expect tab.count(css(".doomed .turn")) == 2 and tab.count(css("#mug-1.culprit")) == 1
   tab.hover(css("h1"))
   expect tab.count(css(".culprit")) == 0 and tab.count(css(".forecast")) == 0
 
   tab.click(css(".knob-clockwise"))
   tab.hover(css("h1"))
-  expect message(tab) == "Jammed! The marked mug would go off the shelf."
+  expect message(tab) == "Jammed! The marked mug's handle would go off the shelf."
   expect tab.count(css("#mug-1.culprit")) == 1
 }
 

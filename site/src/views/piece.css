@@ -12,9 +12,4 @@
 
 .culprit :global(.pot) { color: var(--jam) }
 
-.warning { animation: pop 0.25s }
-.warning circle { fill: #8d140b }
-.warning path { stroke: #fff; stroke-width: 6.5; stroke-linecap: round }
-
 @keyframes set-down { from { scale: 2.4; opacity: 0 } 40% { opacity: 1 } }
-@keyframes pop { from { scale: 0 } 70% { scale: 1.25 } }

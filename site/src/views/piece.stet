@@ -31,8 +31,6 @@ fn pick_by_focus(mug: Int) {
 pub view Piece(number: Int, mug: Mug, target: Pose) {
   var pose = target
 
-  live is_culprit = game.jam?.mug == number
-
   task glide {
     run while @pose != target
 
@@ -49,7 +47,7 @@ pub view Piece(number: Int, mug: Mug, target: Pose) {
   <g
     id="mug-{number + 1}"
     class="piece"
-    class.culprit={@is_culprit}
+    class.culprit={game.jam?.mug == number}
     class.last={number == game.level.shelf.mugs.size}
     class.idle={game.round.is_loaded}
     style.--delay="{number * 35}ms"
@@ -64,11 +62,6 @@ pub view Piece(number: Int, mug: Mug, target: Pose) {
     on.keydown.space.prevent={game.select(number)}
   >
     <TopMug pose={@pose} decor={game.decor_of(number)} finish={finish_at(firing.stage)}/>
-    <g transform={@pose.at.translation()}>
-      <circle class="ring" r="49"/>
-      if @is_culprit {
-        <g class="warning"><circle r="22"/><path d="M0 -11V2M0 11v0.1"/></g>
-      }
-    </g>
+    <circle class="ring" r="49" transform={@pose.at.translation()}/>
   </g>
 }
