@@ -83,6 +83,19 @@ test "the help's diagrams show two turns, a line of shoves and a jam" {
   expect tab.has_text(css(".small-print"), "or come within 2 for two.")
 }
 
+test "the help's picture of a jam marks the mug that would go off the shelf" {
+  tab = open_game()
+  tab.click("How to play")
+
+  // This is the last mug of the line, which would be shoved off to the right.
+  for mark in [".culprit .pot", "g:has(> .warning)"] {
+    expect tab.count(css("figure {mark}")) == 1
+    expect tab.attribute(css("figure {mark}"), "transform") == "translate(200.0 0.0)"
+  }
+
+  expect tab.attribute(css("figure .crossing"), "transform") == "translate(200.0 0.0) rotate(0)"
+}
+
 test "on a phone, the largest shelf and its controls fit on one screen" {
   tab = open_game()
   tab.resize(375, 667)
