@@ -96,6 +96,17 @@ test "the help's picture of a jam marks the mug that would go off the shelf" {
   expect tab.attribute(css("figure .crossing"), "transform") == "translate(200.0 0.0) rotate(0)"
 }
 
+test "every picture on the page has a red mug and a warning just when its arrows end in a jam" {
+  tab = open_game()
+  twist(tab, 3, each("clockwise", "counterclockwise"))
+  tab.click("How to play")
+  expect tab.count(css("svg:has(.doomed)")) > 0
+  for mark in [".culprit", ".warning"] {
+    expect tab.count(css("svg:has(.doomed):not(:has({mark}))")) == 0
+    expect tab.count(css(mark)) == tab.count(css(".doomed"))
+  }
+}
+
 test "on a phone, the largest shelf and its controls fit on one screen" {
   tab = open_game()
   tab.resize(375, 667)
