@@ -2,8 +2,11 @@
 import ../game
 import ../geometry { pose_of }
 import ../rules/chain { Chain }
+import ../rules/crossing
 import ../rules/hex { Spin }
 import ../rules/mug { Motion, Mug }
+import ../rules/shelf { Shelf }
+import ./jam_mark { EdgeMark, Warning }
 import ./pressable { Pressable }
 
 // Each knob sits on a corner of the grid beside the handle, where it hides no mug. The bench has
@@ -35,12 +38,17 @@ view Knob(spin: Spin) {
   </g>
 }
 
-// An arrow for each motion that a twist would cause.
-pub view Forecast(mugs: [Mug], outlook: Chain) {
+// An arrow for each motion that a twist would cause, and the marks of its jam. The "!" comes last,
+// so that no arrow hides it.
+pub view Forecast(shelf: Shelf, outlook: Chain) {
+  mugs = shelf.mugs
+
   <g class="forecast" class.doomed={outlook.jam is not none}>
+    if crossing.find(shelf, outlook) is some(at) { <EdgeMark at={at}/> }
     for number, mug in mugs key number {
       for i, motion in outlook.demands_on(mugs, number) key i { <Arrow mug={mug} motion={motion}/> }
     }
+    if outlook.jam is some(jam) { <Warning key={jam.mug} mug={mugs[jam.mug]}/> }
   </g>
 }
 

@@ -1,4 +1,4 @@
-// How to play. The game's own rules work out the arrows in the diagrams.
+// How to play. The game's own rules work out the arrows and marks in the diagrams.
 import widgets/shortcuts
 import ../geometry { Frame, pose_of }
 import ../glazes
@@ -49,16 +49,17 @@ pub view Help() {
 }
 
 view Lesson(title: Str, shelf: Shelf, twisted: Int, children: view()) {
+  outlook = chain.follow(shelf, Twist { mug: twisted, spin: :clockwise })
+
   <figure>
     <svg viewBox={Frame.around(shelf.cells).view_box()} aria-hidden="true">
       <Slab shelf={shelf} shows_gaps={false}/>
       for number, mug in shelf.mugs key number {
-        <TopMug pose={pose_of(mug)} decor={glazes.decor(number)} finish={:raw}/>
+        <g class.culprit={outlook.jam?.mug == number}>
+          <TopMug pose={pose_of(mug)} decor={glazes.decor(number)} finish={:raw}/>
+        </g>
       }
-      <Forecast
-        mugs={shelf.mugs}
-        outlook={chain.follow(shelf, Twist { mug: twisted, spin: :clockwise })}
-      />
+      <Forecast shelf={shelf} outlook={outlook}/>
     </svg>
     <figcaption><h3>{title}</h3><p>children()</p></figcaption>
   </figure>

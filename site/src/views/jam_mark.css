@@ -1,4 +1,3 @@
-g { pointer-events: none }
 path { fill: none; stroke-linecap: round }
 
 .casing { stroke: #fff; stroke-width: 14 }

@@ -15,7 +15,6 @@ pub view EdgeMark(at: Crossing) {
   </g>
 }
 
-// Draw this after the arrows, so that none hides it.
 pub view Warning(mug: Mug) {
   <g transform={center(mug.body).translation()}>
     <g class="warning"><circle r="22"/><path d="M0 -11V2M0 11v0.1"/></g>

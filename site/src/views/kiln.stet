@@ -3,9 +3,7 @@ import ../drag
 import ../firing
 import ../game
 import ../geometry { Frame, Pose, pose_during, pose_of }
-import ../rules/crossing
 import ./arrows { Forecast, Knobs }
-import ./jam_mark { EdgeMark, Warning }
 import ./piece { Piece }
 import ./room { Room }
 import ./slab { Slab }
@@ -51,11 +49,7 @@ pub view Kiln() {
       for number, mug in game.shelf.mugs key number {
         <Piece number={number} mug={mug} target={@poses[number]}/>
       }
-      if game.outlook is some(outlook) {
-        if crossing.find(game.shelf, outlook) is some(at) { <EdgeMark at={at}/> }
-        <Forecast mugs={game.shelf.mugs} outlook={outlook}/>
-        if outlook.jam is some(jam) { <Warning key={jam.mug} mug={game.shelf.mugs[jam.mug]}/> }
-      }
+      if game.outlook is some(outlook) { <Forecast shelf={game.shelf} outlook={outlook}/> }
       if game.selected is some(number) and not @is_dragging {
         mug = game.shelf.mugs[number]
         <Knobs key={(number, Int(mug.facing))} mug={mug}/>

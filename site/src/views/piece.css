@@ -10,6 +10,4 @@
   .piece:hover .ring { opacity: 1 }
 }
 
-.culprit :global(.pot) { color: var(--jam) }
-
 @keyframes set-down { from { scale: 2.4; opacity: 0 } 40% { opacity: 1 } }

@@ -1,5 +1,6 @@
 /* Every part takes its color from the pot's, so that one transition fires the whole mug. */
 .pot { color: color-mix(in oklab, var(--glaze) 11%, var(--bisque)) }
+:global(.culprit) .pot { color: var(--jam) }
 .finish-glowing { animation: heat 2.5s linear both }
 .finish-glazed { animation: cool 1.5s var(--delay) both }
 
