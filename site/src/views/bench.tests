@@ -1,0 +1,55 @@
+// The bench and the shelf have to share one screen.
+import test_tabs { BrowserTab, css, wait }
+import ../helpers { choose, follow_hint, marked, open_game, twist }
+
+with test_tabs
+
+// Nothing needs a scroll, nothing covers anything else, and the shelf has most of a short side.
+fn expect_all_in_sight(tab: BrowserTab, width: Int, height: Int) {
+  expect tab.bounding_box(css("html")).height <= F64(height)
+  expect not tab.overflows_horizontally(css("html"))
+  expect tab.count(css("#shelf, #twists, #par, #message, #verdict")) == 4
+  parts = tab.bounding_boxes(css("#shelf, #twists, #par, #message, #verdict, .outcome, button"))
+  for i, part in parts {
+    expect part.x >= 0.0 and part.x + part.width <= F64(width)
+    expect part.y >= 0.0 and part.y + part.height <= F64(height)
+    expect not parts[..i].any(other => other.overlaps(part))
+  }
+
+  shelf = tab.bounding_box(css("#shelf"))
+  expect min(shelf.width, shelf.height) >= 0.6 * F64(min(width, height))
+}
+
+type Step = look | jam | hint | make_room | jam_with_room | light | cool
+
+// No step may move the shelf. `jamming` is a mug that can't be twisted counterclockwise.
+fn expect_round_fits(label: Str, jamming: Int, width: Int, height: Int) {
+  tab = open_game()
+  tab.set_frame_rate(4)
+  tab.resize(width, height)
+  choose(tab, label)
+  start = tab.bounding_box(css("#shelf"))
+  for step in Step.all {
+    match step {
+      :look => {}
+      :jam | :jam_with_room => {
+        twist(tab, jamming, "counterclockwise")
+        expect marked(tab).size == 1
+      }
+      :hint => tab.click("Hint")
+      :make_room => while not tab.is_visible("Add it and fire") { follow_hint(tab) }
+      :light => tab.click("Add it and fire")
+      :cool => wait(6s)
+    }
+
+    expect_all_in_sight(tab, width, height)
+    expect tab.bounding_box(css("#shelf")) == start
+  }
+}
+
+test "on a phone that's held sideways, nothing needs a scroll" {
+  set_time_limit(120s)
+  (width, height) = each((844, 390), (667, 375))
+  (label, jamming) = each(("4.", 4), ("18.", 17))
+  expect_round_fits(label, jamming, width, height)
+}
