@@ -53,3 +53,14 @@ test "on a phone that's held sideways, nothing needs a scroll" {
   (label, jamming) = each(("4.", 4), ("18.", 17))
   expect_round_fits(label, jamming, width, height)
 }
+
+// Besides phones, these have a size on each side of every height and width at which the styles
+// change. Shelf 4 has the longest note.
+test "nothing needs a scroll on any screen, from a small phone to a desktop" {
+  set_time_limit(120s)
+  sideways_phones = [(568, 320), (667, 320), (740, 360), (932, 430)]
+  windows = [(800, 608), (800, 609), (801, 608), (801, 609), (801, 704), (801, 705), (1280, 800)]
+  upright = [(320, 640), (375, 667), (768, 1024)]
+  (width, height) = each(sideways_phones[..] + windows + upright)
+  expect_round_fits("4.", 4, width, height)
+}
