@@ -19,3 +19,13 @@ main { display: grid; grid-template-columns: 1fr 21rem; gap: 1.25rem; max-height
   h1 { font-size: 1.35rem }
   main { grid-template: minmax(17rem, 1fr) auto / minmax(0, 1fr); gap: 0.5rem; max-height: none }
 }
+
+/* On a short screen the kiln takes the whole height, and the header goes above the bench. */
+@media (max-height: 38rem) and (orientation: landscape) {
+  .studio { grid-template: auto 1fr / minmax(0, 1fr) min(21rem, 56%); gap: 0.15rem 0.5rem; padding: 0.4rem 0.5rem }
+  header { grid-area: 1 / 2; gap: 0 }
+  h1 { font-size: 1.2rem }
+  .wide-only { display: none }
+  main { display: contents }
+  main > :global(.kiln) { grid-area: 1 / 1 / span 2; max-height: none }
+}

@@ -61,8 +61,9 @@ dd { margin: 0; font: 700 2.2rem / 1.1 var(--font-heading); font-variant-numeric
   .waiting { display: none }
 }
 
-/* The kiln takes the height that the bench leaves, so no message may change the bench's. */
-@media (max-width: 50rem) {
+/* A phone, held either way. The kiln takes the room that the bench leaves, so no message may change
+   the bench's size. */
+@media (max-width: 50rem), (max-height: 38rem) and (orientation: landscape) {
   .bench {
     position: relative;
     display: grid;
@@ -93,4 +94,12 @@ dd { margin: 0; font: 700 2.2rem / 1.1 var(--font-heading); font-variant-numeric
   .controls { gap: 0.15rem }
   .twisters button { min-height: 2.75rem }
   .buttons .ghost { min-height: 2.5rem }
+}
+
+/* Held sideways, the message stays in sight while there's room, in place of the note. */
+@media (max-height: 38rem) and (orientation: landscape) {
+  .bench { padding: 0.6rem 0.75rem 0.4rem }
+  .tally { top: 0.6rem }
+  .eager + #message:not(.jammed) { opacity: 1 }
+  .bench:has(.eager) .note { visibility: hidden }
 }

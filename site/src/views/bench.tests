@@ -1,10 +1,10 @@
 // The bench and the shelf have to share one screen.
-import test_tabs { BrowserTab, css, wait }
+import test_tabs { BoundingBox, BrowserTab, css, wait }
 import ../helpers { choose, follow_hint, marked, open_game, twist }
 
 with test_tabs
 
-// Nothing needs a scroll, nothing covers anything else, and the shelf has most of a short side.
+// Nothing needs a scroll, nothing covers anything else, and the shelf is large enough to play.
 fn expect_all_in_sight(tab: BrowserTab, width: Int, height: Int) {
   expect tab.bounding_box(css("html")).height <= F64(height)
   expect not tab.overflows_horizontally(css("html"))
@@ -16,19 +16,19 @@ fn expect_all_in_sight(tab: BrowserTab, width: Int, height: Int) {
     expect not parts[..i].any(other => other.overlaps(part))
   }
 
+  // app.css promises the kiln 17rem, unless the screen is too small for that.
   shelf = tab.bounding_box(css("#shelf"))
-  expect min(shelf.width, shelf.height) >= 0.6 * F64(min(width, height))
+  expect min(shelf.width, shelf.height) >= min(0.6 * F64(min(width, height)), 17.0 * 16.0)
 }
 
 type Step = look | jam | hint | make_room | jam_with_room | light | cool
 
 // No step may move the shelf. `jamming` is a mug that can't be twisted counterclockwise.
-fn expect_round_fits(label: Str, jamming: Int, width: Int, height: Int) {
+fn expect_round_fits(label: Str, jamming: Int, sizes: [(Int, Int)]) {
   tab = open_game()
   tab.set_frame_rate(4)
-  tab.resize(width, height)
   choose(tab, label)
-  start = tab.bounding_box(css("#shelf"))
+  var starts = List<BoundingBox>()
   for step in Step.all {
     match step {
       :look => {}
@@ -42,16 +42,20 @@ fn expect_round_fits(label: Str, jamming: Int, width: Int, height: Int) {
       :cool => wait(6s)
     }
 
-    expect_all_in_sight(tab, width, height)
-    expect tab.bounding_box(css("#shelf")) == start
+    for i, (width, height) in sizes {
+      tab.resize(width, height)
+      expect_all_in_sight(tab, width, height)
+      shelf = tab.bounding_box(css("#shelf"))
+      if step == :look { starts.push(shelf) }
+      expect shelf == starts[i]
+    }
   }
 }
 
 test "on a phone that's held sideways, nothing needs a scroll" {
   set_time_limit(120s)
-  (width, height) = each((844, 390), (667, 375))
   (label, jamming) = each(("4.", 4), ("18.", 17))
-  expect_round_fits(label, jamming, width, height)
+  expect_round_fits(label, jamming, [(844, 390), (667, 375)])
 }
 
 // Besides phones, these have a size on each side of every height and width at which the styles
@@ -61,6 +65,5 @@ test "nothing needs a scroll on any screen, from a small phone to a desktop" {
   sideways_phones = [(568, 320), (667, 320), (740, 360), (932, 430)]
   windows = [(800, 608), (800, 609), (801, 608), (801, 609), (801, 704), (801, 705), (1280, 800)]
   upright = [(320, 640), (375, 667), (768, 1024)]
-  (width, height) = each(sideways_phones[..] + windows + upright)
-  expect_round_fits("4.", 4, width, height)
+  expect_round_fits("4.", 4, sideways_phones[..] + windows + upright)
 }

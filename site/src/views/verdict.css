@@ -5,7 +5,7 @@
 .gauge { width: 13rem; height: 0.7rem; overflow: hidden; border-radius: 1rem; background: var(--paper) }
 .gauge div { height: 100%; background: linear-gradient(90deg, #8d140b, #ff7429, #ffe08a) 0 / 13rem }
 
-.prize { width: 4.6em; translate: 7%; animation: unveil 0.6s }
+.prize { width: clamp(2em, 100vh - 36rem, 4.6em); translate: 7%; animation: unveil 0.6s }
 
 #verdict { min-height: 2lh; font-size: 1rem; text-align: center; text-wrap: balance }
 
@@ -14,7 +14,7 @@
 
 @keyframes unveil { from { scale: 0.4; opacity: 0 } 65% { scale: 1.08 } }
 
-@media (max-width: 50rem) {
+@media (max-width: 50rem), (max-height: 38rem) and (orientation: landscape) {
   .outcome { grid-auto-flow: column; align-items: center; gap: 0.5em; font-size: 1.75rem }
   .gauge { width: 8rem }
   .prize { width: 2.4em }
