@@ -17,7 +17,7 @@ test "a twist swings the handle, moves the gap and is counted" {
   expect message(tab) == "Pick a mug to twist." and tab.is_disabled("Twist clockwise")
   twist(tab, 3, "counterclockwise")
   expect drawn(tab, 3) == "translate(300.0 86.6) rotate(120.0)"
-  expect tab.name_of(css("#mug-3")) == "Mug 3, handle down left"
+  expect tab.name_of(css("#mug-3")) == "Mug 3, row 2, column 7, handle down left"
   expect tab.count(css(".gap[transform^='translate(200.0 86.6)']")) == 1
   expect twists(tab) == "1" and message(tab) == "There's room for one more!"
 }

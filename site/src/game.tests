@@ -1,7 +1,7 @@
 import test_tabs { BrowserTab, css }
 import ./helpers {
-  all_drawn, choose, crossing, fire, follow_hint, is_warning_on_top, marked, message, open_game,
-  pick, places, twist, twists,
+  all_drawn, choose, crossing, fire, follow_hint, heard, is_warning_on_top, marked, message,
+  open_game, pick, places, twist, twists,
 }
 import ./rules/hex { Direction }
 import ./rules/shelf { Shelf }
@@ -153,9 +153,10 @@ test "following the hints fires every shelf at par" {
   expect tab.texts(css("#totals")) == ["18 of 18 shelves fired, with 36 of 54 stars."]
 }
 
-// The words and the picture have to agree with where the marked mug would end up.
+// The words, the picture and what's heard all have to agree with where the jam's mug would end up.
 fn expect_jam_is_clear(tab: BrowserTab, shelf: Shelf, refused: Twist, jam: Jam) {
   expect is_warning_on_top(tab)
+  expect heard(tab) == "{message(tab)} The marked mug is mug {jam.mug + 1}."
   if jam.cause != :off_shelf {
     expect crossing(tab) is none and not message(tab).contains("off the shelf")
     return

@@ -1,5 +1,5 @@
 // Steps and questions that the page's tests share. Mugs count from 1, as their labels do.
-import test_tabs { BrowserTab, css, open_tab, wait }
+import test_tabs { BrowserTab, css, open_tab, role, wait }
 import ./rules/shelf { Shelf }
 
 // The sound is turned off, because it needs a real browser, which is much slower.
@@ -28,6 +28,8 @@ pub fn choose(tab: BrowserTab, label: Str) {
 // Asks for a hint, and does what it says.
 pub fn follow_hint(tab: BrowserTab) {
   tab.click("Hint")
+  ringed = tab.attribute(css(".piece[aria-pressed=true]"), "id") else "none"
+  expect heard(tab).ends_with("The ringed mug is {ringed.replace("-", " ")}.")
   is_back = message(tab).contains("counterclockwise")
   tab.click(if is_back { "Twist counterclockwise" } else { "Twist clockwise" })
 }
@@ -88,3 +90,6 @@ pub fn is_warning_on_top(tab: BrowserTab) -> Bool {
 pub fn twists(tab: BrowserTab) -> Text { tab.texts(css("#twists")).join("") }
 
 pub fn message(tab: BrowserTab) -> Text { tab.texts(css("#message")).join("") }
+
+// What a screen reader is told as it changes.
+pub fn heard(tab: BrowserTab) -> Text { tab.texts(role(:status)).join("") }

@@ -22,15 +22,25 @@ fn hint_message(answer: Answer) -> Text {
   }
 }
 
-pub fn advice() -> Text {
+// `aside` is only for a screen reader, which can't see the mug that the words point to.
+pub data Advice { words: Text, aside: Text = "" }
+
+pub fn advice() -> Advice {
   if game.outlook is some(outlook) and outlook.jam is some(jam) {
     body_stays_on = crossing.find(game.shelf, outlook)?.body_stays_on else true
     opening = if game.is_jammed { "Jammed!" } else { "That way jams." }
-    return "{opening} {jam_message(jam.cause, body_stays_on)}"
+    return Advice {
+      words: "{opening} {jam_message(jam.cause, body_stays_on)}",
+      aside: "The marked mug is mug {jam.mug + 1}.",
+    }
   }
 
-  if game.hint is some(answer) { return hint_message(answer) }
-  if game.room is not none { return "There's room for one more!" }
-  if game.selected is none { return "Pick a mug to twist." }
-  "Press an arrow, or drag the handle round."
+  if game.hint is some(answer) {
+    aside = if answer is :way(twists) { "The ringed mug is mug {twists[0].mug + 1}." } else { "" }
+    return Advice { words: hint_message(answer), aside }
+  }
+
+  if game.room is not none { return Advice { words: "There's room for one more!" } }
+  if game.selected is none { return Advice { words: "Pick a mug to twist." } }
+  Advice { words: "Press an arrow, or drag the handle round." }
 }

@@ -40,9 +40,9 @@ test "after a jam, its own knob leaves it marked, and the other knob shows its o
   twist(tab, 3, "clockwise")
   tab.hover(css(".knob-clockwise"))
   tab.hover(css("h1"))
-  expect marked(tab) == [1] and tab.count(css("#message.jammed")) == 1
+  expect marked(tab) == [1] and tab.count(css(".advice.jammed")) == 1
   tab.hover(css(".knob-counterclockwise"))
-  expect marked(tab) == [] and tab.count(css("#message.jammed")) == 0
+  expect marked(tab) == [] and tab.count(css(".advice.jammed")) == 0
   expect tab.count(css(".forecast .turn")) == 1
 }
 

@@ -33,7 +33,7 @@ dd { margin: 0; font: 700 2.2rem / 1.1 var(--font-heading); font-variant-numeric
 @keyframes hop { to { translate: 7% -12%; rotate: -5deg } }
 
 /* This keeps one height whatever it says, so that the buttons stay under the pointer. */
-#message {
+.advice {
   margin: 0;
   display: grid;
   place-content: center;
@@ -46,7 +46,7 @@ dd { margin: 0; font: 700 2.2rem / 1.1 var(--font-heading); font-variant-numeric
   text-wrap: balance;
 }
 
-#message.jammed { background: light-dark(#ffe1dc, #4d1712); color: light-dark(#8d140b, #ffc9c2) }
+.advice.jammed { background: light-dark(#ffe1dc, #4d1712); color: light-dark(#8d140b, #ffc9c2) }
 
 .controls { display: grid; gap: 0.5rem }
 .buttons { display: flex; gap: 0.5rem }
@@ -79,16 +79,16 @@ dd { margin: 0; font: 700 2.2rem / 1.1 var(--font-heading); font-variant-numeric
   .tally { position: absolute; top: 0.75rem; right: 0.4rem }
   .tally div { flex: none; padding-inline: 0.6rem }
   dd { font-size: 1.4rem }
-  #message { height: 3.25rem; min-height: 0; padding-block: 0; font-size: 0.875rem; line-height: 1.2 }
+  .advice { height: 3.25rem; min-height: 0; padding-block: 0; font-size: 0.875rem; line-height: 1.2 }
 
   /* The last mug isn't drawn here, and its button takes the place of the message. */
   .last-mug:not(.eager), .waiting { display: none }
   .last-mug { justify-items: stretch }
   .last-mug > :last-child { min-height: 3.25rem }
-  .eager + #message:not(.jammed) { opacity: 0; pointer-events: none }
+  .eager + .advice:not(.jammed) { opacity: 0; pointer-events: none }
 
   /* A jam's message then takes the place of the note. */
-  .eager + #message { grid-area: 1 / 1; align-self: end; height: auto; padding-block: 0.2rem }
+  .eager + .advice { grid-area: 1 / 1; align-self: end; height: auto; padding-block: 0.2rem }
   .bench:has(.eager + .jammed) .note { visibility: hidden }
 
   .controls { gap: 0.15rem }
@@ -100,6 +100,6 @@ dd { margin: 0; font: 700 2.2rem / 1.1 var(--font-heading); font-variant-numeric
 @media (max-height: 38rem) and (orientation: landscape) {
   .bench { padding: 0.6rem 0.75rem 0.4rem }
   .tally { top: 0.6rem }
-  .eager + #message:not(.jammed) { opacity: 1 }
+  .eager + .advice:not(.jammed) { opacity: 1 }
   .bench:has(.eager) .note { visibility: hidden }
 }

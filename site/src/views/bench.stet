@@ -20,7 +20,10 @@ pub view Bench(on.browse) {
       <Verdict on.browse={on.browse()}/>
     } else {
       <LastMug/>
-      <p id="message" role="status" class.jammed={game.jam is not none}>{advice()}</p>
+      said = advice()
+      <p class="advice" role="status" class.jammed={game.jam is not none}>
+        <span id="message">{said.words}</span><span class="sr-only">" {said.aside}"</span>
+      </p>
       <Controls/>
     }
   </section>

@@ -8,8 +8,8 @@ with test_tabs
 fn expect_all_in_sight(tab: BrowserTab, width: Int, height: Int) {
   expect tab.bounding_box(css("html")).height <= F64(height)
   expect not tab.overflows_horizontally(css("html"))
-  expect tab.count(css("#shelf, #twists, #par, #message, #verdict")) == 4
-  parts = tab.bounding_boxes(css("#shelf, #twists, #par, #message, #verdict, .outcome, button"))
+  expect tab.count(css("#shelf, #twists, #par, .advice, #verdict")) == 4
+  parts = tab.bounding_boxes(css("#shelf, #twists, #par, .advice, #verdict, .outcome, button"))
   for i, part in parts {
     expect part.x >= 0.0 and part.x + part.width <= F64(width)
     expect part.y >= 0.0 and part.y + part.height <= F64(height)

@@ -5,6 +5,7 @@ figure { margin: 0 }
 svg { display: block; width: 100%; margin-bottom: 0.6rem; border-radius: var(--radius); background: #2a1711 }
 
 h3 { margin: 0 0 0.2rem; font: 700 1.15rem var(--font-heading) }
+p + h3 { margin-top: 1rem }
 p { margin: 0; color: var(--foreground); font-size: 0.9rem }
 
 .small-print {

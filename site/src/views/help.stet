@@ -39,6 +39,12 @@ pub view Help() {
         "Par is the fewest twists that can make room. Match it without a hint for three stars, "
         "or come within {round.grace} for two. A twist that you undo isn't counted."
       </p>
+      <h3>"Playing by ear"</h3>
+      <p>
+        "A screen reader gives the row and column of each mug's body and each free cell. "
+        "Rows count from 1 at the top. Columns count half cells from 1 at the shelf's leftmost cell, "
+        "so neighbors in a row are two apart. A neighbor in the row above or below is one column along."
+      </p>
     </div>
     <div class="wide-only">
       <h3>"Keys"</h3>

@@ -3,6 +3,7 @@ import ../firing { Stage }
 import ../game
 import ../geometry { Pose }
 import ../rules/mug { Mug }
+import ./place { place_of }
 import ./top_mug { Finish, TopMug }
 
 // The time in which a gliding mug covers about two thirds of the way that's left.
@@ -53,7 +54,7 @@ pub view Piece(number: Int, mug: Mug, target: Pose) {
     style.--delay="{number * 35}ms"
     role="button"
     tabindex={if game.round.is_loaded { -1 } else { 0 }}
-    aria-label="Mug {number + 1}, handle {mug.facing.label}"
+    aria-label="Mug {number + 1}, {place_of(mug.body, game.shelf)}, handle {mug.facing.label}"
     aria-pressed={game.selected == number}
     on.blur={note_blur(number)}
     on.focus={pick_by_focus(number)}

@@ -1,6 +1,7 @@
 // The bare shelf, with its free cells lit.
 import ../geometry { center }
 import ../rules/shelf { Shelf }
+import ./place { place_of }
 
 const hexagon = "0,-57.7 50,-28.9 50,28.9 0,57.7 -50,28.9 -50,-28.9"
 
@@ -9,7 +10,13 @@ pub view Slab(shelf: Shelf, shows_gaps: Bool) {
   <g class="edge"><Hexagons shelf={shelf}/></g>
   <g class="top"><Hexagons shelf={shelf}/></g>
   for cell in shelf.free_cells() if shows_gaps key (cell.column, cell.row) {
-    <polygon class="gap" points={hexagon} transform="{center(cell).translation()} scale(0.8)"/>
+    <polygon
+      class="gap"
+      role="img"
+      aria-label="Free cell, {place_of(cell, shelf)}"
+      points={hexagon}
+      transform="{center(cell).translation()} scale(0.8)"
+    />
   }
 }
 
