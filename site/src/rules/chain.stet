@@ -1,4 +1,5 @@
 // Follows a twist from mug to mug, to find how each would move and whether the shelf jams.
+import json { Json }
 import ./hex { Cell, Spin }
 import ./mug { Motion, Mug }
 import ./shelf { Shelf }
@@ -6,6 +7,7 @@ import ./shelf { Shelf }
 part proofs/chain
 
 pub data Twist { mug: Int, spin: Spin }
+Twist is Json
 
 pub type Cause = off_shelf | two_ways | same_cell
 

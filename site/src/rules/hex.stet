@@ -1,4 +1,5 @@
 // The hexagonal grid.
+import json { Json }
 
 // Columns count half cells, because each row sits half a cell along from the one above it. So the
 // cells of one row are two columns apart.
@@ -18,6 +19,8 @@ pub table Spin     | sign: Int {
   counterclockwise | -1
   clockwise        | 1
 }
+
+Spin is Json
 
 pub fn Cell.step(self, direction: Direction) -> Cell {
   Cell { column: @column + direction.columns, row: @row + direction.rows }

@@ -44,8 +44,33 @@ test "Undo goes back a thousand twists, and the ones before those still count" {
   expect round.now.twists == 2
 }
 
+test "a resumed round can't undo what was out of Undo's reach" {
+  var round = Round(shelf_of(start))
+  for _ in 0..501 { expect round.twist(down) is none and round.twist(up) is none }
+
+  for _ in 0..each(0, 1, 999, 1000) { round.undo() }
+  var resumed = resume(shelf_of(start), round.kept()) else panic("it was played by the rules")
+  while resumed.can_undo() { resumed.undo() }
+  expect resumed.now.twists == 2
+}
+
+test "a kept round that the rules don't allow isn't resumed" {
+  too_long = List.filled_by(1001, i => if i % 2 == 0 { down } else { up })
+  allowed = KeptRound { twists: [down], undoable: 1, was_hinted: false }
+  expect resume(shelf_of(start), allowed) is not none
+  spoiled = each(
+    KeptRound { ..allowed, twists: [down, down] },
+    KeptRound { ..allowed, twists: [Twist { ..down, mug: 1 }] },
+    KeptRound { ..allowed, twists: [Twist { ..down, mug: -1 }] },
+    KeptRound { ..allowed, undoable: 2 },
+    KeptRound { ..allowed, undoable: -1 },
+    KeptRound { ..allowed, twists: too_long, undoable: 1001 },
+  )
+  expect resume(shelf_of(start), spoiled) is none
+}
+
 type MugNumber = Int where 0 <= it < 4
-type Step = twist(MugNumber, Spin) | undo | hint
+type Step = twist(MugNumber, Spin) | undo | hint | come_back
 
 test "a round agrees with a plain list of the shelves so far" (steps: List<Step>) {
   first = levels.all[0].shelf
@@ -65,6 +90,10 @@ test "a round agrees with a plain list of the shelves so far" (steps: List<Step>
       :hint => {
         round.note_hint()
         was_hinted = true
+      }
+      :come_back => {
+        kept = json.decode<KeptRound>(json.encode(round.kept()))
+        round = resume(first, kept) else panic("it was played by the rules")
       }
     }
 
