@@ -14,7 +14,7 @@ import ./sound
 pub data Attempt { spin: Spin, fraction: F64 = 0.0, was_refused: Bool = false }
 
 pub var level: Level = saved.progress.first_unfired() else levels.all[0]
-pub var round = Round(@level.shelf)
+pub var round = saved.round_of(@level)
 pub var selected: Int? = none
 pub var attempt: Attempt? = none
 pub var hint: Answer? = none
@@ -52,11 +52,16 @@ pub fn decor_of(mug: Int) -> Decor {
 pub fn play(next: Level) {
   @level = next
   @selected = none
-  start_over()
+  set_out(saved.round_of(next))
 }
 
 pub fn start_over() {
-  @round = Round(@level.shelf)
+  set_out(Round(@level.shelf))
+  keep_round()
+}
+
+fn set_out(take next: Round) {
+  @round = next
   clear_marks()
   firing.put_out()
 }
@@ -81,6 +86,7 @@ pub fn twist_selected(spin: Spin) {
   twist = Twist { mug: @selected else return, spin }
   moving = chain.follow(@shelf, twist).motions.count(motion => motion != :still)
   if @round.twist(twist) is none {
+    keep_round()
     clear_marks()
     sound.clink(moving)
   } else {
@@ -91,7 +97,11 @@ pub fn twist_selected(spin: Spin) {
 }
 
 pub fn undo() {
-  @round.undo()
+  if @round.can_undo() {
+    @round.undo()
+    keep_round()
+  }
+
   clear_marks()
 }
 
@@ -101,7 +111,11 @@ pub fn ask_for_hint() {
   answer = solver.solve(@shelf)
   clear_marks()
   if answer is :way(twists) {
-    @round.note_hint()
+    if not @round.was_hinted {
+      @round.note_hint()
+      keep_round()
+    }
+
     @selected = twists[0].mug
     aim(twists[0].spin)
   }
@@ -115,10 +129,13 @@ pub fn load() {
   @selected = none
   clear_marks()
 
-  // This is saved now, since the player may not stay to watch.
+  // These are saved now, since the player may not stay to watch.
+  keep_round()
   saved.record(@level.id, @round.stars(@level.par))
   firing.light(@shelf.mugs.size)
 }
+
+fn keep_round() { saved.keep(@level.id, @round) }
 
 fn clear_marks() {
   @attempt = none

@@ -1,8 +1,9 @@
 // What the browser keeps between visits.
+import json
 import storage
-import ./rules/levels { LevelId }
+import ./rules/levels { Level, LevelId }
 import ./rules/progress { Progress }
-import ./rules/round { Stars }
+import ./rules/round { KeptRound, Round, Stars }
 
 live progress_slot = storage.slot("progress", Progress {})
 live sound_slot = storage.slot("sound", true)
@@ -15,3 +16,24 @@ pub fn record(id: LevelId, stars: Stars) {
 }
 
 pub fn toggle_sound() { @sound_slot.set(not @has_sound) }
+
+// Each round has a key of its own, so that neither another tab's save nor a spoiled round can cost
+// another shelf its round.
+fn round_key(id: LevelId) -> Text { "round/{id.saved_name()}" }
+
+fn kept_round(id: LevelId) -> KeptRound? {
+  json.try_decode<KeptRound>(try Storage.get(:local, round_key(id)))
+}
+
+// The level's kept round, or a new one if it has none that can be read and that the rules allow.
+pub fn round_of(level: Level) -> Round {
+  kept = kept_round(level.id) else return Round(level.shelf)
+  round.resume(level.shelf, kept) else Round(level.shelf)
+}
+
+// Call this only for a change, since it replaces whatever another tab has kept for the shelf.
+pub fn keep(id: LevelId, changed: Round) {
+  is_half_played = not changed.is_loaded and (changed.now.twists > 0 or changed.was_hinted)
+  text: Text? = if is_half_played { json.encode(changed.kept()) } else { none }
+  _ = Storage.set(:local, round_key(id), text)
+}

@@ -1,0 +1,126 @@
+// Half-played shelves, as they're kept and resumed.
+import random
+import test_tabs { BrowserTab, css, wait }
+import ./helpers { all_drawn, choose, fire, open_game, places, twist, twists }
+import ./rules/levels
+import ./rules/shelf { Shelf }
+import ./rules/solver
+
+with test_tabs
+
+fn stars(tab: BrowserTab) -> Text { tab.name_of(css(".outcome .stars")) }
+
+test "a shelf is resumed by the dresser, and by Next shelf" {
+  tab = open_game()
+  choose(tab, "2.")
+  twist(tab, 2, "clockwise")
+  left = all_drawn(tab)
+  choose(tab, "2.")
+  expect twists(tab) == "1" and all_drawn(tab) == left
+  choose(tab, "1.")
+  twist(tab, 3, "counterclockwise")
+  fire(tab)
+  tab.click("Next shelf")
+  expect twists(tab) == "1" and all_drawn(tab) == left and tab.is_visible("Add it and fire")
+}
+
+test "a round that can't be read, or that the rules don't allow, is dropped alone" {
+  tab = open_game()
+  tab.store(:local, "progress", `{"best":{"4":2}}`)
+  choose(tab, "18.")
+  twist(tab, 1, "clockwise")
+  choose(tab, "4.")
+  twist(tab, 1, "counterclockwise")
+  kept = `{"twists":[{"mug":0,"spin":"counterclockwise"}],"undoable":1,"was_hinted":false}`
+  expect tab.stored(:local, "round/4") == kept
+  spoiled = each(
+    "",
+    "nonsense",
+    kept.replace("counterclockwise", "sideways"),
+    kept.replace("counterclockwise", "clockwise"),
+    kept.replace(`"mug":0`, `"mug":5`),
+    kept.replace(`"undoable":1`, `"undoable":2`),
+    kept.replace(`,"was_hinted":false`, ""),
+  )
+  tab.store(:local, "round/4", spoiled)
+  tab.reload()
+  choose(tab, "4. Two Steps, 2 of 3 stars")
+  expect twists(tab) == "0" and all_drawn(tab) == places(levels.all[3].shelf)
+  choose(tab, "18.")
+  expect twists(tab) == "1"
+}
+
+test "with two tabs on one shelf the later change is kept, and what changes nothing isn't one" {
+  (first, second) = (open_game(), open_game())
+  twist(first, 3, "counterclockwise")
+  second.click("Hint")
+  for _ in 0..2 { twist(first, 4, "clockwise") }
+  later = (twists(first), all_drawn(first))
+
+  // These are a second hint, an Undo with nothing to undo, and a jam.
+  for key in ["h", "z", "right"] { second.press(key) }
+  second.reload()
+  expect (twists(second), all_drawn(second)) == later and twists(second) != "0"
+}
+
+// A round as a plain list of its shelves, and a tab with the round that it shows.
+data Model { shelves: List<Shelf>, was_hinted: Bool = false }
+data Seat { tab: BrowserTab, level: Int, model: Model }
+
+fn fresh(level: Int) -> Model { Model { shelves: [levels.all[level].shelf] } }
+
+test "two tabs that play, leave and come back at random agree with a plain model" {
+  set_time_limit(120s)
+  var rng = random.new(each(0..4)), kept = List.filled_by(4, level => fresh(level))
+  var seats = List.filled_by(2, _ => Seat { tab: open_game(), level: 0, model: fresh(0) })
+  for seat in seats { seat.tab.set_frame_rate(4) }
+  for _ in 0..60 {
+    edit seat = seats[rng.below(2)]
+    (tab, before) = (seat.tab, copy seat.model)
+    shelf = before.shelves[before.shelves.size - 1]
+    match rng.below(10) {
+      0..=3 => {
+        moves = solver.next_shelves(shelf)
+        if moves.is_empty() { continue }
+        (move, next) = moves[rng.below(moves.size)]
+        twist(tab, move.mug + 1, move.spin.name)
+        seat.model.shelves.push(next)
+      }
+      4 => {
+        tab.press("z")
+        seat.model.shelves.truncate(max(before.shelves.size - 1, 1))
+      }
+      5 => {
+        tab.press("h")
+        if solver.solve(shelf) is :way(way) and not way.is_empty() { seat.model.was_hinted = true }
+      }
+      6 => {
+        // Firing shows whether a hint was remembered, and then the shelf is started again.
+        if shelf.find_room() is not none {
+          fire(tab)
+          over = before.shelves.size - 1 - levels.all[seat.level].par
+          earned = if over > 2 { 1 } else if over > 0 or before.was_hinted { 2 } else { 3 }
+          expect stars(tab) == "{earned} of 3 stars"
+          choose(tab, "{seat.level + 1}.")
+        } else {
+          tab.click("Restart")
+        }
+
+        seat.model = fresh(seat.level)
+        kept[seat.level] = seat.model
+      }
+      else => {
+        if rng.below(2) == 0 { tab.reload() }
+        seat.level = rng.below(2) * 3
+        choose(tab, "{seat.level + 1}.")
+        seat.model = kept[seat.level]
+      }
+    }
+
+    if seat.model != before { kept[seat.level] = seat.model }
+    wait(1s)
+    count = seat.model.shelves.size - 1
+    expect twists(tab) == "{count}" and all_drawn(tab) == places(seat.model.shelves[count])
+    expect tab.is_disabled("Undo") == (count == 0)
+  }
+}
