@@ -13,7 +13,7 @@ import ./sound
 // dragged it a fraction of the way, or else has just had it refused.
 pub data Attempt { spin: Spin, fraction: F64 = 0.0, was_refused: Bool = false }
 
-pub var level: Level = saved.progress.first_unfired() else levels.all[0]
+pub var level: Level = saved.last_open() else saved.progress.first_unfired() else levels.all[0]
 pub var round = saved.round_of(@level)
 pub var selected: Int? = none
 pub var attempt: Attempt? = none
@@ -53,6 +53,7 @@ pub fn play(next: Level) {
   @level = next
   @selected = none
   set_out(saved.round_of(next))
+  saved.note_open(next.id)
 }
 
 pub fn start_over() {

@@ -1,7 +1,7 @@
 // Half-played shelves, as they're kept and resumed.
 import random
 import test_tabs { BrowserTab, css, wait }
-import ./helpers { all_drawn, choose, fire, open_game, places, twist, twists }
+import ./helpers { all_drawn, choose, fire, follow_hint, message, open_game, places, twist, twists }
 import ./rules/levels
 import ./rules/shelf { Shelf }
 import ./rules/solver
@@ -9,6 +9,85 @@ import ./rules/solver
 with test_tabs
 
 fn stars(tab: BrowserTab) -> Text { tab.name_of(css(".outcome .stars")) }
+
+fn title(tab: BrowserTab) -> Text { tab.texts(css(".kicker")).join("") }
+
+test "a round outlasts a reload, with its Undo, until it's fired" {
+  tab = open_game()
+  tab.set_frame_rate(4)
+  choose(tab, "18.")
+  twist(tab, 1, "clockwise")
+  for mug in [1, 7] { twist(tab, mug, "counterclockwise") }
+  left = all_drawn(tab)
+  tab.reload()
+  expect title(tab) == "Shelf 18" and all_drawn(tab) == left and twists(tab) == "3"
+  choose(tab, "18.")
+  expect all_drawn(tab) == left and twists(tab) == "3"
+  tab.click("Undo")
+  expect twists(tab) == "2"
+
+  for mug in [7, 5] { twist(tab, mug, "counterclockwise") }
+  twist(tab, 3, "clockwise")
+  for mug in [9, 15] { twist(tab, mug, "counterclockwise") }
+  fire(tab)
+  expect twists(tab) == "7" and stars(tab) == "3 of 3 stars"
+  tab.reload()
+  expect title(tab) == "Shelf 1"
+  choose(tab, "18.")
+  expect all_drawn(tab) == places(levels.all[17].shelf) and twists(tab) == "0"
+}
+
+test "a hint outlasts a reload, but not a Restart" {
+  restarts = each(false, true)
+  tab = open_game()
+  choose(tab, "4.")
+  tab.click("Hint")
+  if restarts { tab.click("Restart") }
+  tab.reload()
+  for mug in [1, 3] { twist(tab, mug, "counterclockwise") }
+  fire(tab)
+  expect stars(tab) == if restarts { "3 of 3 stars" } else { "2 of 3 stars" }
+}
+
+test "a visit opens the shelf that was last open, with nothing picked or marked" {
+  tab = open_game()
+  choose(tab, "4.")
+  if each(false, true) { twist(tab, 2, "clockwise") } else { tab.click("Hint") }
+  tab.reload()
+  expect title(tab) == "Shelf 4" and message(tab) == "Pick a mug to twist."
+  expect tab.count(css(".piece[aria-pressed=true], .culprit, .forecast")) == 0
+}
+
+test "a fired shelf is the open one again once it's played again" {
+  tab = open_game()
+  twist(tab, 3, "counterclockwise")
+  fire(tab)
+  tab.click("Play it again")
+  tab.reload()
+  expect title(tab) == "Shelf 1" and twists(tab) == "0"
+}
+
+test "a daily shelf is reopened until its day has left the dresser" {
+  tab = open_game()
+  twist(tab, 3, "counterclockwise")
+  choose(tab, "4 days ago")
+  follow_hint(tab)
+  wait(24h)
+  left = all_drawn(tab)
+  tab.reload()
+  expect title(tab) == "Shelf for 2027-02-25" and all_drawn(tab) == left and twists(tab) == "1"
+  wait(24h)
+  tab.reload()
+  expect title(tab) == "Shelf 1" and twists(tab) == "1"
+}
+
+test "a visit starts at the first unfired shelf if the open one isn't in the dresser" {
+  tab = open_game()
+  tab.store(:local, "progress", `{"best":{"1":3}}`)
+  tab.store(:local, "open", each("", "0", "19", "nonsense", "2027-03-02"))
+  tab.reload()
+  expect title(tab) == "Shelf 2"
+}
 
 test "a shelf is resumed by the dresser, and by Next shelf" {
   tab = open_game()

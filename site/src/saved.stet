@@ -1,6 +1,8 @@
 // What the browser keeps between visits.
 import json
 import storage
+import ./days
+import ./rules/daily
 import ./rules/levels { Level, LevelId }
 import ./rules/progress { Progress }
 import ./rules/round { KeptRound, Round, Stars }
@@ -36,4 +38,22 @@ pub fn keep(id: LevelId, changed: Round) {
   is_half_played = not changed.is_loaded and (changed.now.twists > 0 or changed.was_hinted)
   text: Text? = if is_half_played { json.encode(changed.kept()) } else { none }
   _ = Storage.set(:local, round_key(id), text)
+  note_open(if changed.is_loaded { none } else { id })
+}
+
+// Says which shelf the next visit opens, if any.
+pub fn note_open(id: LevelId?) { _ = Storage.set(:local, "open", id?.saved_name()) }
+
+// It's none if that shelf's round was fired, or its day has left the dresser.
+pub fn last_open() -> Level? {
+  name = try Storage.get(:local, "open")
+  ids = levels.all.map(level => level.id) + days.offered().map(date => LevelId.daily(date))
+  level_of(try ids.first_where(id => id.saved_name() == name))
+}
+
+fn level_of(id: LevelId) -> Level {
+  match id {
+    :numbered(number) => levels.all[number - 1]
+    :daily(date) => daily.level(date)
+  }
 }

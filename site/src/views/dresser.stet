@@ -1,5 +1,5 @@
 // The dresser, which has the last mug from each shelf, and from which a shelf is chosen.
-import locale
+import ../days
 import ../game
 import ../glazes
 import ../rules/daily
@@ -8,11 +8,8 @@ import ../saved
 import ./side_mug { SideMug }
 import ./stars { StarRow }
 
-// This fills one row of the dresser.
-const days_offered = 6
-
 pub view Dresser(on.choose: Level) {
-  var today = locale.local_date(Clock.now())
+  var dates = days.offered()
 
   live earned = levels.all.map(level => saved.progress.stars_on(level.id))
 
@@ -27,8 +24,7 @@ pub view Dresser(on.choose: Level) {
   </div>
   <h3>"Daily firings"</h3>
   <div class="dresser">
-    for ago in 0..days_offered {
-      date = @today?.plus_days(-ago) else continue
+    for ago, date in @dates key ago {
       <Nook id={:daily(date)} label={day_label(ago)} on.choose={on.choose(daily.level(date))}/>
     }
   </div>
