@@ -12,6 +12,9 @@ fn stars(tab: BrowserTab) -> Text { tab.name_of(css(".outcome .stars")) }
 
 fn title(tab: BrowserTab) -> Text { tab.texts(css(".kicker")).join("") }
 
+// The labels of the shelves that the open dresser marks.
+fn half_played(tab: BrowserTab) -> List<Text> { tab.texts(css(".nook:has(.kept) .tag")) }
+
 test "a round outlasts a reload, with its Undo, until it's fired" {
   tab = open_game()
   tab.set_frame_rate(4)
@@ -103,6 +106,46 @@ test "a shelf is resumed by the dresser, and by Next shelf" {
   expect twists(tab) == "1" and all_drawn(tab) == left and tab.is_visible("Add it and fire")
 }
 
+test "tabs on different shelves keep each other's rounds, and the dresser marks them" {
+  (first, second) = (open_game(), open_game())
+  choose(first, "4.")
+  choose(second, "18.")
+  twist(first, 1, "counterclockwise")
+  twist(second, 1, "clockwise")
+  third = open_game()
+  third.click("Shelves")
+  expect half_played(third) == ["4. Two Steps", "18. Master Potter"]
+  expect third.texts(css(".kept")) == ["1 twist", "1 twist"]
+  third.click("18. Master Potter, 0 of 3 stars, 1 twist kept")
+  expect twists(third) == "1" and all_drawn(third) == all_drawn(second)
+  choose(third, "4.")
+  expect twists(third) == "1" and all_drawn(third) == all_drawn(first)
+
+  third.store(:local, "round/4", "nonsense")
+  third.reload()
+  expect title(third) == "Shelf 4" and twists(third) == "0"
+  expect all_drawn(third) == places(levels.all[3].shelf)
+  choose(third, "18.")
+  expect twists(third) == "1"
+}
+
+test "the dresser's marks follow another tab, and a hint alone earns none" {
+  (watcher, player) = (open_game(), open_game())
+  watcher.click("Shelves")
+  player.click("Hint")
+  expect half_played(watcher) == []
+  twist(player, 3, "counterclockwise")
+  choose(player, "Today")
+  for _ in 0..2 { follow_hint(player) }
+  expect half_played(watcher) == ["1. First Firing", "Today"]
+  expect watcher.texts(css(".kept")) == ["1 twist", "2 twists"]
+  player.click("Restart")
+  expect half_played(watcher) == ["1. First Firing"]
+  choose(player, "1.")
+  player.click(each("Undo", "Add it and fire"))
+  expect half_played(watcher) == []
+}
+
 test "a round that can't be read, or that the rules don't allow, is dropped alone" {
   tab = open_game()
   tab.store(:local, "progress", `{"best":{"4":2}}`)
@@ -123,7 +166,9 @@ test "a round that can't be read, or that the rules don't allow, is dropped alon
   )
   tab.store(:local, "round/4", spoiled)
   tab.reload()
-  choose(tab, "4. Two Steps, 2 of 3 stars")
+  tab.click("Shelves")
+  expect half_played(tab) == ["18. Master Potter"]
+  tab.click("4. Two Steps, 2 of 3 stars")
   expect twists(tab) == "0" and all_drawn(tab) == places(levels.all[3].shelf)
   choose(tab, "18.")
   expect twists(tab) == "1"

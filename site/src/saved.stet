@@ -21,7 +21,7 @@ pub fn toggle_sound() { @sound_slot.set(not @has_sound) }
 
 // Each round has a key of its own, so that neither another tab's save nor a spoiled round can cost
 // another shelf its round.
-fn round_key(id: LevelId) -> Text { "round/{id.saved_name()}" }
+pub fn round_key(id: LevelId) -> Text { "round/{id.saved_name()}" }
 
 fn kept_round(id: LevelId) -> KeptRound? {
   json.try_decode<KeptRound>(try Storage.get(:local, round_key(id)))
@@ -31,6 +31,12 @@ fn kept_round(id: LevelId) -> KeptRound? {
 pub fn round_of(level: Level) -> Round {
   kept = kept_round(level.id) else return Round(level.shelf)
   round.resume(level.shelf, kept) else Round(level.shelf)
+}
+
+// The count that the shelf would resume with.
+pub fn twists_kept(id: LevelId) -> Int {
+  // A day's shelf takes a while to pack, so that's only done if there's a round to check.
+  if kept_round(id) is none { 0 } else { round_of(level_of(id)).now.twists }
 }
 
 // Call this only for a change, since it replaces whatever another tab has kept for the shelf.

@@ -10,11 +10,24 @@ h3 { margin: 0.9rem 0 0.4rem; font: 700 1.15rem var(--font-heading) }
   background: #33231b;
 }
 
-.nook { display: grid; grid-template-rows: auto 1fr; gap: 0; height: auto; padding: 0; border-radius: 0; outline-offset: -3px }
+.nook { position: relative; display: grid; grid-template-rows: auto 1fr; gap: 0; height: auto; padding: 0; border-radius: 0; outline-offset: -3px }
 .nook[aria-current="true"], .nook:hover { background: radial-gradient(at 50% 35%, rgb(255 201 94 / 0.4), transparent 70%) }
 
 .stand { display: block; margin-bottom: -3px; padding: 0.7rem 14% 0 24%; z-index: 1 }
 .unfired { filter: brightness(0.72) }
+
+.kept {
+  position: absolute;
+  top: 0.25rem;
+  right: 0.25rem;
+  z-index: 2;
+  padding: 0.1rem 0.45rem;
+  border-radius: 1rem;
+  background: var(--pick);
+  color: #0c3348;
+  font-size: 0.75rem;
+  font-weight: 700;
+}
 
 .tag {
   display: grid;

@@ -1,4 +1,5 @@
 // The dresser, which has the last mug from each shelf, and from which a shelf is chosen.
+import storage
 import ../days
 import ../game
 import ../glazes
@@ -37,17 +38,22 @@ table day_label(ago: Int) -> Text {
 }
 
 view Nook(id: LevelId, label: Str, on.choose) {
+  var twists = saved.twists_kept(id)
+
   live stars = saved.progress.stars_on(id)
+  live kept: Text? = if @twists > 0 { @twists.with_noun("twist", "twists") } else { none }
+  live other_tabs = storage.watch(saved.round_key(id), on.outside_change: @twists = saved.twists_kept(id))
 
   <button
     class="nook plain"
-    aria-label="{label}, {@stars} of 3 stars"
+    aria-label="{label}, {@stars} of 3 stars{if @kept is some(kept) { ", {kept} kept" } else { "" }}"
     aria-current={game.level.id == id}
     on.click={on.choose()}
   >
     <span class="stand" class.unfired={@stars == 0}>
       <SideMug decor={glazes.decor(id.seed())} is_glazed={@stars > 0}/>
     </span>
+    if @kept is some(kept) { <span class="kept">{kept}</span> }
     <span class="tag">{label}<StarRow earned={@stars}/></span>
   </button>
 }
