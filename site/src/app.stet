@@ -1,4 +1,5 @@
 import icons { Icon }
+import widgets/toasts
 import ./game
 import ./keys
 import ./rules/progress { Progress }
@@ -52,5 +53,6 @@ view Page() {
     } else if @overlay is some(:help) {
       <Panel title="How to play" on.close={@overlay = none}><Help/></Panel>
     }
+    <toasts.ToastList/>
   </div>
 }

@@ -187,6 +187,25 @@ test "with two tabs on one shelf the later change is kept, and what changes noth
   expect (twists(second), all_drawn(second)) == later and twists(second) != "0"
 }
 
+test "a round that the browser won't store is warned of once, and lasts for the visit" {
+  tab = open_game()
+  choose(tab, "4.")
+  tab.set_storage_full(true)
+  for mug in [1, 3] { twist(tab, mug, "counterclockwise") }
+  expect tab.count(css(".toast", showing: "can't save your twists")) == 1
+  choose(tab, "1.")
+  choose(tab, "4. Two Steps, 0 of 3 stars, 2 twists kept")
+  expect twists(tab) == "2"
+
+  // Once there's space again, the next change is stored.
+  tab.set_storage_full(false)
+  tab.click("Undo")
+  choose(tab, "4.")
+  expect twists(tab) == "1"
+  tab.reload()
+  expect twists(tab) == "1"
+}
+
 // A round as a plain list of its shelves, and a tab with the round that it shows.
 data Model { shelves: List<Shelf>, was_hinted: Bool = false }
 data Seat { tab: BrowserTab, level: Int, model: Model }

@@ -1,14 +1,20 @@
 // What the browser keeps between visits.
 import json
 import storage
+import widgets/toasts
 import ./days
 import ./rules/daily
 import ./rules/levels { Level, LevelId }
 import ./rules/progress { Progress }
 import ./rules/round { KeptRound, Round, Stars }
 
+const unsaved_warning = "This browser can't save your twists, so they'll be lost when you leave."
+
 live progress_slot = storage.slot("progress", Progress {})
 live sound_slot = storage.slot("sound", true)
+
+// The rounds that the browser refused to store, by key. They last until the page is closed.
+var unsaved = Map<Text, Text?>()
 
 pub live progress = @progress_slot.value
 pub live has_sound = @sound_slot.value
@@ -24,7 +30,9 @@ pub fn toggle_sound() { @sound_slot.set(not @has_sound) }
 pub fn round_key(id: LevelId) -> Text { "round/{id.saved_name()}" }
 
 fn kept_round(id: LevelId) -> KeptRound? {
-  json.try_decode<KeptRound>(try Storage.get(:local, round_key(id)))
+  key = round_key(id)
+  text = if @unsaved.get(key) is some(held) { held } else { Storage.get(:local, key) }
+  json.try_decode<KeptRound>(try text)
 }
 
 // The level's kept round, or a new one if it has none that can be read and that the rules allow.
@@ -43,7 +51,13 @@ pub fn twists_kept(id: LevelId) -> Int {
 pub fn keep(id: LevelId, changed: Round) {
   is_half_played = not changed.is_loaded and (changed.now.twists > 0 or changed.was_hinted)
   text: Text? = if is_half_played { json.encode(changed.kept()) } else { none }
-  _ = Storage.set(:local, round_key(id), text)
+  if Storage.set(:local, round_key(id), text) {
+    _ = @unsaved.swap_remove(round_key(id))
+  } else {
+    if @unsaved.is_empty() { toasts.show(unsaved_warning, kind: :warning) }
+    @unsaved[round_key(id)] = text
+  }
+
   note_open(if changed.is_loaded { none } else { id })
 }
 

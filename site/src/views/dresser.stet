@@ -42,7 +42,8 @@ view Nook(id: LevelId, label: Str, on.choose) {
 
   live stars = saved.progress.stars_on(id)
   live kept: Text? = if @twists > 0 { @twists.with_noun("twist", "twists") } else { none }
-  live other_tabs = storage.watch(saved.round_key(id), on.outside_change: @twists = saved.twists_kept(id))
+  live other_tabs =
+    storage.watch(saved.round_key(id), on.outside_change: @twists = saved.twists_kept(id))
 
   <button
     class="nook plain"
