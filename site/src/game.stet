@@ -37,6 +37,9 @@ pub live is_jammed = @attempt?.was_refused else false
 tested claim if @is_jammed { @jam is not none }
 tested claim if @hinted_spin is not none { @round.was_hinted }
 
+// A hint never gives up on a numbered shelf.
+tested claim if @level.id is :numbered(_) { @hint is not some(:gave_up) }
+
 // Nothing is picked or marked in a lit kiln.
 tested claim if @round.is_loaded { @selected is none and @attempt is none and @hint is none }
 
@@ -108,6 +111,9 @@ pub fn undo() {
 
 // Points out the next twist of a shortest way. Being told of a dead end costs no star.
 pub fn ask_for_hint() {
+  // levels.tests checks that a search of this size is enough for the numbered shelves.
+  claim before solver.solve(_, limit) { limit >= 5000 }
+
   if @round.is_loaded or @room is not none { return }
   answer = solver.solve(@shelf)
   clear_marks()

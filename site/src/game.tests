@@ -105,6 +105,15 @@ test "a hint at a dead end says so, and Undo gets out of it" {
   expect message(tab).ends_with("Room is 7 twists away.")
 }
 
+test "a hint finds its way after a twist that makes the search a long one" {
+  tab = open_game()
+  choose(tab, "18.")
+  twist(tab, 16, "counterclockwise")
+  tab.click("Hint")
+  expect message(tab) == "Twist the ringed mug clockwise. Room is 8 twists away."
+  expect tab.attribute(css("#mug-1"), "aria-pressed") == "true"
+}
+
 test "being told of a dead end costs no star" {
   tab = open_game()
   tab.set_frame_rate(4)
