@@ -20,8 +20,9 @@ The browser keeps your best stars, and each shelf's half-played round: its mugs,
 - Choosing a shelf resumes it, even if it's the open one. The dresser marks those that have twists kept.
 - A visit opens the shelf that was last open, with nothing picked or marked. If that round was fired, or its day has left the dresser, it opens the first shelf that you haven't fired.
 - Firing and Restart drop that shelf's round alone.
-- With two tabs, the later change to a shelf's round is kept.
+- With two tabs, the later change to a shelf's round is kept. A tab doesn't show the other's change until the shelf is chosen again, and the shelf that was last open is the one last chosen or changed in either.
 - A kept round that can't be read, or that the rules don't allow, is dropped. The stars and other rounds stay.
+- If the browser won't store a round, the page says so, and holds it until you leave.
 
 A screen reader is told the number of the mug that a jam marks or a hint rings, and the row and column of each mug's body and each free cell. Rows count from 1 at the top. Columns count half cells from 1 at the shelf's leftmost cell, so neighbors in a row are two apart.
 
@@ -40,7 +41,8 @@ Where the brief is silent, these were decided:
 - A shoved mug slides one cell, along the line that the handle traveled. It shoves a mug whose body it meets, or whose handle it meets end on. It turns any other handle that it meets.
 - A twist is also refused if two moving mugs would end up in one cell.
 - The marked mug is the one that would fall, be moved in two ways or land on another. If there are several, it's the first that's found.
-- A date's shelf never changes, since stars are saved by date. It's the same for everyone, and Today is the player's own date.
+- A jam over the edge shows the side that the mug's body would cross. If the body would stay on, it shows the side that the handle would hang over, and the words blame the handle.
+- A date's shelf never changes, since stars and rounds are saved by date. It's the same for everyone, and Today is the player's own date.
 
 ## What's proved
 
@@ -52,6 +54,7 @@ Twists:
 - In a twist that's made, the chosen mug turns one step the chosen way, and every mug that's in the way moves as it's pushed.
 - No mug moves, or is blamed for a jam, unless a line of pushes leads to it from the twisted mug.
 - The mug that's blamed would leave the shelf, move in two ways or land on another, as its jam says. A twist is never refused if every push could be obeyed with each mug left in a place of its own on the shelf. Which of several mugs at fault gets the blame isn't proved.
+- Every jam over the edge has a crossing, and no other jam does. It's on the shelf's edge, and the blamed mug's body would end up just beyond it, or its handle if the body would stay on.
 - A swinging handle shoves a body along its own line, and a sliding mug shoves a body, or a handle that it meets end on, the same way. Any other handle that's met turns the way that it's pressed.
 
 A round:
@@ -59,6 +62,7 @@ A round:
 - Until the last mug is on, its shelf jams and moves just as above. A refused twist changes nothing and costs nothing. Any other adds one to the count, and no twist adds or loses a mug.
 - A twist and then an Undo leave the shelf and the count as they were, and a second Undo goes where it would have gone without that twist. Longer runs of Undo are only tested.
 - Once a hint is recorded, nothing in that round clears it, and nothing but a hint records one.
+- A half-played round that's written down and resumed comes back just as it was: its mugs, its count, what Undo can take back and its hint. Whatever is resumed has its mugs where its twists lead by the rules. The trip through JSON and the browser's storage is only tested.
 - The last mug can be added exactly when there's room for it. The other mugs stay put, the count stays the same, and nothing changes afterward.
 - The stars are just as Playing says, given the count, the par and the record of a hint. Recording a result keeps the better of the two for that shelf, and changes no other shelf's.
 
@@ -67,15 +71,18 @@ Hints and par:
 - A way that the solver finds does make room, and no shorter way does. If it reports a dead end, there's no way at all. It may give up instead, and when it does so is only tested.
 - Every date's shelf has a par of at least four, which is the fewest twists that make room. That the packer finds a shelf at all is only tested.
 
-The compiler also checks that stars are only recorded by the step that adds the last mug.
+The compiler also checks that stars are only recorded by the step that adds the last mug, and it's proved that a hint gives the solver a limit of at least 5,000.
 
 ## What's only tested
 
-No proof covers what the page passes to the rules, or what it does with their answers.
+No other proof covers what the page passes to the rules, or what it does with their answers.
 
-- All that the page draws and says, and its mouse, touch and keys. Each kind of jam has its words and its mark read back. One test twists every mug of the eighteen shelves both ways, and compares the page with the rules, and another plays them all by their hints.
+- All that the page draws and says, and its mouse, touch and keys. Each kind of jam has its words and its mark read back. One test twists every mug of the eighteen shelves both ways, and compares the page with the rules, including each jam's mark, words, crossing and what a screen reader is told. Another plays them all by their hints. The labels and the live message are read back, but no real screen reader has been tried.
+- That nothing needs a scroll or covers anything else, before and after firing, at sixteen sizes from 568 by 320 up.
+- That each change to a round is stored, that the right one is resumed, and which shelf a visit opens. Two tabs that play at random are compared with a plain model.
 - That a tap only picks a mug, that a drag twists the way that it went, that no message moves the shelf, and that leaving the window changes nothing.
 - That the page records a hint when it shows one, and saves the right stars under the right name. The claims about its vars, in game.stet, are checked after each event of a test, and not in a release.
+- That a hint never gives up on a numbered shelf. Every position of sixteen shelves is tried. Shelves 16 and 17 have tens of millions, so they get random play.
 - That the solver gets through 4,096 arrangements, and gives up on 8,192. Its limit is 5,000. No shelf in the game is known to need more than about 200, so the words for giving up are tested apart from the page.
 - That each of the eighteen shelves starts with no room, and has the par that the solver finds.
 - That the daily shelves haven't changed: all of 2027's, one in 2028, and one as the page draws it in two time zones.
@@ -90,8 +97,8 @@ The sound's switch is tested against a fake speaker. The real one is run in a te
 |-|-|
 | rules/ | The game, with no vars or views. Start with mug.stet, shelf.stet and chain.stet |
 | rules/proofs/ | The lemmas behind the claims of chain.stet and solver.stet |
-| game.stet, drag.stet, keys.stet, firing.stet, saved.stet | The page's state, and what changes it |
+| game.stet, drag.stet, keys.stet, firing.stet, saved.stet, days.stet | The page's state, and what changes it |
 | geometry.stet, glazes.stet, sound.stet, speaker.stet | Places, colors and sounds |
 | views/ | The markup, with each file's styles beside it |
 
-The page uses Stet's look, icons, dialog, shortcuts and undo. It leaves out toasts, because a jam's message has to stay for as long as its mark does, and tooltips, because its few buttons without words have familiar icons.
+The page uses Stet's look, icons, dialog, shortcuts and toasts. A jam's message isn't a toast, because it has to stay for as long as its mark does. The page leaves out tooltips, because its few buttons without words have familiar icons, and undo, whose steps can't be saved. Rounds are kept in `Storage` under a key for each shelf, since one slot would let a spoiled round or another tab's save take the others with it.
