@@ -22,7 +22,7 @@ The browser keeps your best stars, and each shelf's half-played round: its mugs,
 - Firing and Restart drop that shelf's round alone.
 - With two tabs, the later change to a shelf's round is kept. A tab doesn't show the other's change until the shelf is chosen again, and the shelf that was last open is the one last chosen or changed in either.
 - A kept round that can't be read, or that the rules don't allow, is dropped. The stars and other rounds stay.
-- If the browser won't store a round, the page says so, and holds it until you leave.
+- If the browser won't store a round, the page says so, and holds it until the page is closed.
 
 A screen reader is told the number of the mug that a jam marks or a hint rings, and the row and column of each mug's body and each free cell. Rows count from 1 at the top. Columns count half cells from 1 at the shelf's leftmost cell, so neighbors in a row are two apart.
 
@@ -78,7 +78,7 @@ The compiler also checks that stars are only recorded by the step that adds the 
 No other proof covers what the page passes to the rules, or what it does with their answers.
 
 - All that the page draws and says, and its mouse, touch and keys. Each kind of jam has its words and its mark read back. One test twists every mug of the eighteen shelves both ways, and compares the page with the rules, including each jam's mark, words, crossing and what a screen reader is told. Another plays them all by their hints. The labels and the live message are read back, but no real screen reader has been tried.
-- That nothing needs a scroll or covers anything else, before and after firing, at sixteen sizes from 568 by 320 up.
+- That nothing needs a scroll or covers anything else, before and after firing, at sixteen sizes. The smallest are 568 by 320 sideways and 320 by 640 upright.
 - That each change to a round is stored, that the right one is resumed, and which shelf a visit opens. Two tabs that play at random are compared with a plain model.
 - That a tap only picks a mug, that a drag twists the way that it went, that no message moves the shelf, and that leaving the window changes nothing.
 - That the page records a hint when it shows one, and saves the right stars under the right name. The claims about its vars, in game.stet, are checked after each event of a test, and not in a release.

@@ -8,7 +8,8 @@ import ./rules/levels { Level, LevelId }
 import ./rules/progress { Progress }
 import ./rules/round { KeptRound, Round, Stars }
 
-const unsaved_warning = "This browser can't save your twists, so they'll be lost when you leave."
+const unsaved_warning =
+  "This browser can't save your twists, so they'll go when the page is closed."
 
 live progress_slot = storage.slot("progress", Progress {})
 live sound_slot = storage.slot("sound", true)
