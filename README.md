@@ -2,7 +2,7 @@
 
 A puzzle for the browser. A potter has one mug left over, and a kiln shelf that looks full. Twist the mugs, whose handles turn and shove their neighbors, until two free cells are side by side. Then add the last mug, and watch the shelf fire into bright glazes.
 
-There are eighteen shelves, and a new one each day. It's written in Stet, whose pages are experimental, and it has only been tried in Chromium.
+There are eighteen shelves, a new one each day, and a workshop in which to pack your own and send it to a friend. It's written in Stet, whose pages are experimental, and it has only been tried in Chromium.
 
     stet run --watch    # serves it at http://127.0.0.1:8080, and needs Node 22.15 or later
     stet test           # runs the tests, some of them in Chromium
@@ -25,6 +25,33 @@ The browser keeps your best stars, and each shelf's half-played round: its mugs,
 - If the browser won't store a round, the page says so, and holds it until the page is closed.
 
 A screen reader is told the number of the mug that a jam marks or a hint rings, and the row and column of each mug's body and each free cell. Rows count from 1 at the top. Columns count half cells from 1 at the shelf's leftmost cell, so neighbors in a row are two apart.
+
+## The workshop
+
+The workshop starts as an empty hexagon of 37 cells. Choose a tool, and press a cell:
+
+- **Set or turn** sets a mug on a free cell, with its handle in the first free neighbor, clockwise from the right. On a mug's body or handle, it turns the handle clockwise to the next free neighbor, and pushes nothing.
+- **Take off** takes a mug off, by its body or its handle.
+- **Cut or mend** cuts away a free cell, or puts one back. A hole's rim is an edge like any other.
+
+"Pack the rest" adds mugs at random until there's no room, and Clear goes back to the empty hexagon. On a keyboard, the arrows go from cell to cell and Enter uses the chosen tool. M, T and C use one of the three without choosing it, and Z undoes. The round's keys are off, and the round is left alone.
+
+After each edit the workshop gives the par, or says that there's room already, that there's no way to make room, or that a hint would give up. An edit that can't be made changes nothing, and its reason is shown beside those words. Only a shelf with a par offers "Play it" and "Copy link". A screen reader is told what's in each cell, with rows and columns counted on the whole hexagon.
+
+- The draft and its name outlast a reload, but what Undo can take back doesn't. A visit always starts at the kiln.
+- Clear and Undo leave the name alone, except that undoing "Edit a copy" brings back the name that it replaced.
+- Tabs share one draft. Another tab's change shows at once, and leaves nothing to undo.
+
+## Handmade shelves
+
+A link is the page's address with `?shelf=CODE&name=NAME`. The code gives the hexagon's seven rows, joined by `-`, with a character for each cell: `x` if it's cut away, `o` if it has no body, or 1 to 6 for a body whose handle points right, down right, down left, left, up left or up right. A name is trimmed and cut to 24 characters, where an emoji or a letter with its accents is one. A blank one is "Handmade Shelf". If the browser won't copy a link, the page shows it.
+
+- A link opens its shelf in place of the last open one, and leaves the address, along with anything extra. If it isn't a shelf, or has no par, the page says so, and the visit goes as if there were no link.
+- The same code is the same shelf, under the name that it was last opened with. It has its own stars and round, even if a numbered shelf has the same mugs.
+- It plays like any other. Its mugs are numbered in reading order, and its rows and columns count from its own top row and leftmost cell. "Edit a copy" puts its starting arrangement and its name in the workshop.
+- The dresser lists each one that was opened for play, last added first, and leaves them out of its totals. Opening one again doesn't move it.
+- Remove drops a shelf and its round, and keeps its stars for when it's opened again. Removing the open one opens the first unfired shelf. Another tab that has it open can play on, which keeps that round but doesn't put the shelf back in the dresser.
+- Two tabs keep each other's additions. A stored shelf that can't be read, or has no par, is dropped alone. If the browser won't store a shelf, the page says so, and holds it until the page is closed.
 
 ## The rules
 
