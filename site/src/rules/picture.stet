@@ -31,12 +31,7 @@ pub fn read(picture: Str) -> Shelf? {
     }
   }
 
-  var shelf = Shelf(cells)
-  for mug in mugs {
-    if not shelf.add(mug) { return none }
-  }
-
-  shelf
+  shelf.packed(cells, mugs)
 }
 
 // For a picture that's written in the source.

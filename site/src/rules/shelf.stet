@@ -27,6 +27,16 @@ pub proof fn no_cell_is_shared(shelf: Shelf, i: Int, j: Int) {
 
 pub fn Shelf.new(take cells: List<Cell>) -> Shelf { Shelf { cells, mugs: [] } }
 
+// A shelf with these mugs on it. The result is none if one of them doesn't fit.
+pub fn packed(take cells: List<Cell>, mugs: [Mug]) -> Shelf? {
+  var shelf = Shelf(cells)
+  for mug in mugs {
+    if not shelf.add(mug) { return none }
+  }
+
+  shelf
+}
+
 pub fn Shelf.holds(self, mug: Mug) -> Bool { @cells.has(mug.body) and @cells.has(mug.handle()) }
 
 pub fn Shelf.has_room_for(self, mug: Mug) -> Bool {
