@@ -54,6 +54,21 @@ pub fn Shelf.add(edit self, mug: Mug) -> Bool {
   true
 }
 
+pub fn Shelf.without_mug(self, mug: Mug) -> Shelf {
+  Shelf { cells: @cells, mugs: @mugs.filter(it => it != mug) }
+}
+
+pub fn Shelf.with_cell(self, cell: Cell) -> Shelf { Shelf { cells: @cells + [cell], mugs: @mugs } }
+
+pub fn Shelf.without_cell(self, cell: Cell) -> Shelf {
+  require @mug_at(cell) is none
+
+  Shelf { cells: @cells.filter(it => it != cell), mugs: @mugs }
+}
+
+// The mug whose body or handle is in this cell.
+pub fn Shelf.mug_at(self, cell: Cell) -> Mug? { try @mugs.first_where(mug => mug.covers(cell)) }
+
 pub fn Shelf.free_cells(self) -> List<Cell> {
   @cells.filter(cell => not @mugs.any(mug => mug.covers(cell)))
 }
