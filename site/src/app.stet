@@ -2,6 +2,7 @@ import icons { Icon }
 import widgets/toasts
 import ./game
 import ./keys
+import ./links
 import ./rules/progress { Progress }
 import ./saved
 import ./speaker { BrowserSpeaker, Speaker }

@@ -59,6 +59,12 @@ pub fn play(next: Level) {
   saved.note_open(next.id)
 }
 
+// Opens a shelf from a link or the workshop, which puts it in the dresser under this name.
+pub fn play_handmade(next: Level) {
+  saved.add_shelf(next)
+  play(next)
+}
+
 pub fn start_over() {
   set_out(Round(@level.shelf))
   keep_round()

@@ -2,11 +2,21 @@
 import test_tabs { BrowserTab, css, open_tab, role, wait }
 import ./rules/shelf { Shelf }
 
+// Eight mugs around a hole, with a par of 3.
+pub const ring = "xxxx-xo43x-x1ooox-x2oxo5x-xo1o3x-xo4ox-xxxx"
+
+// This has the same mugs as shelf 18.
+pub const like_18 = "o1oo-353o5-o2o61o-ooo1o1o-622o1o-ooo5o-1oo4"
+
 // The sound is turned off, because it needs a real browser, which is much slower.
 pub fn open_game() -> BrowserTab {
   tab = open_tab("/")
   tab.store(:local, "sound", "false")
   tab
+}
+
+pub fn open_link(tab: BrowserTab, code: Str, name: Str) {
+  tab.visit("/?shelf={code}&name={name.percent_encode()}")
 }
 
 // This uses the focus, because a pointer on the shelf needs a real browser too.
@@ -86,6 +96,14 @@ pub fn is_warning_on_top(tab: BrowserTab) -> Bool {
   tab.count(css("#shelf .warning")) == 1
     and tab.count(css("{earlier} ~ {arrow}, {earlier} ~ * {arrow}")) == 0
 }
+
+pub fn title(tab: BrowserTab) -> Text { tab.texts(css(".kicker")).join("") }
+
+pub fn shelf_name(tab: BrowserTab) -> Text { tab.texts(css(".bench h2")).join("") }
+
+pub fn par(tab: BrowserTab) -> Text { tab.texts(css("#par")).join("") }
+
+pub fn stars(tab: BrowserTab) -> Text { tab.name_of(css(".outcome .stars")) }
 
 pub fn twists(tab: BrowserTab) -> Text { tab.texts(css("#twists")).join("") }
 

@@ -1,16 +1,14 @@
 // Half-played shelves, as they're kept and resumed.
 import random
 import test_tabs { BrowserTab, css, wait }
-import ./helpers { all_drawn, choose, fire, follow_hint, message, open_game, places, twist, twists }
+import ./helpers {
+  all_drawn, choose, fire, follow_hint, message, open_game, places, stars, title, twist, twists,
+}
 import ./rules/levels
 import ./rules/shelf { Shelf }
 import ./rules/solver
 
 with test_tabs
-
-fn stars(tab: BrowserTab) -> Text { tab.name_of(css(".outcome .stars")) }
-
-fn title(tab: BrowserTab) -> Text { tab.texts(css(".kicker")).join("") }
 
 // The labels of the shelves that the open dresser marks.
 fn half_played(tab: BrowserTab) -> List<Text> { tab.texts(css(".nook:has(.kept) .tag")) }

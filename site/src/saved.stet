@@ -1,21 +1,32 @@
 // What the browser keeps between visits.
-import json
+import json { Json }
 import storage
 import widgets/toasts
 import ./days
 import ./rules/daily
+import ./rules/handmade
 import ./rules/levels { Level, LevelId }
 import ./rules/progress { Progress }
 import ./rules/round { KeptRound, Round, Stars }
 
-const unsaved_warning =
-  "This browser can't save your twists, so they'll go when the page is closed."
+table Loss | warning: Str {
+  twists | "This browser can't save your twists, so they'll go when the page is closed."
+  shelf | "This browser can't save this shelf, so it'll go when the page is closed."
+}
+
+// A handmade shelf in the dresser, whose code is in its key. Those that were added later have a
+// higher `rank`. It has no mugs or par, which are found from the code again.
+data KeptShelf { name: Text, rank: Int }
+KeptShelf is Json { is_saved = true }
+
+pub const shelf_prefix = "handmade/"
 
 live progress_slot = storage.slot("progress", Progress {})
 live sound_slot = storage.slot("sound", true)
 
-// The rounds that the browser refused to store, by key. They last until the page is closed.
+// What the browser refused to store, by key. It lasts until the page is closed.
 var unsaved = Map<Text, Text?>()
+var warned_of = Set<Loss>()
 
 pub live progress = @progress_slot.value
 pub live has_sound = @sound_slot.value
@@ -26,14 +37,27 @@ pub fn record(id: LevelId, stars: Stars) {
 
 pub fn toggle_sound() { @sound_slot.set(not @has_sound) }
 
+fn stored(key: Str) -> Text? {
+  if @unsaved.get(key) is some(held) { held } else { Storage.get(:local, key) }
+}
+
+fn store(key: Str, text: Text?, loss: Loss) {
+  if Storage.set(:local, key, text) {
+    _ = @unsaved.swap_remove(key)
+    if @unsaved.is_empty() { @warned_of = Set() }
+  } else {
+    if not @warned_of.has(loss) { toasts.show(loss.warning, kind: :warning) }
+    @warned_of.add(loss)
+    @unsaved[key] = text
+  }
+}
+
 // Each round has a key of its own, so that neither another tab's save nor a spoiled round can cost
 // another shelf its round.
 pub fn round_key(id: LevelId) -> Text { "round/{id.saved_name()}" }
 
 fn kept_round(id: LevelId) -> KeptRound? {
-  key = round_key(id)
-  text = if @unsaved.get(key) is some(held) { held } else { Storage.get(:local, key) }
-  json.try_decode<KeptRound>(try text)
+  json.try_decode<KeptRound>(try stored(round_key(id)))
 }
 
 // The level's kept round, or a new one if it has none that can be read and that the rules allow.
@@ -45,36 +69,64 @@ pub fn round_of(level: Level) -> Round {
 // The count that the shelf would resume with.
 pub fn twists_kept(id: LevelId) -> Int {
   // A day's shelf takes a while to pack, so that's only done if there's a round to check.
-  if kept_round(id) is none { 0 } else { round_of(level_of(id)).now.twists }
+  if kept_round(id) is not none and level_of(id) is some(level) { round_of(level).now.twists } else { 0 }
 }
 
 // Call this only for a change, since it replaces whatever another tab has kept for the shelf.
 pub fn keep(id: LevelId, changed: Round) {
   is_half_played = not changed.is_loaded and (changed.now.twists > 0 or changed.was_hinted)
   text: Text? = if is_half_played { json.encode(changed.kept()) } else { none }
-  if Storage.set(:local, round_key(id), text) {
-    _ = @unsaved.swap_remove(round_key(id))
-  } else {
-    if @unsaved.is_empty() { toasts.show(unsaved_warning, kind: :warning) }
-    @unsaved[round_key(id)] = text
+  store(round_key(id), text, :twists)
+  note_open(if changed.is_loaded { none } else { id })
+}
+
+// Each shelf has a key of its own too, for the same reasons.
+fn shelf_key(code: Str) -> Text { "{shelf_prefix}{code}" }
+
+fn kept_shelf(code: Str) -> KeptShelf? { json.try_decode<KeptShelf>(try stored(shelf_key(code))) }
+
+// The code and the record of each stored shelf that can be read, last added first.
+fn kept_shelves() -> List<(Text, KeptShelf)> {
+  var shelves = List<(Text, KeptShelf)>()
+  for key in Set.of(Storage.keys(:local) + @unsaved.keys()) {
+    code = key.strip_prefix(shelf_prefix) else continue
+    if kept_shelf(code) is some(kept) { shelves.push((code, kept)) }
   }
 
-  note_open(if changed.is_loaded { none } else { id })
+  shelves.sorted_by(((_, kept)) => kept.rank).reversed()
+}
+
+// A shelf that's there already keeps its place, and takes the new name.
+pub fn add_shelf(level: Level) {
+  :handmade(code) = level.id else panic("only a handmade shelf is added")
+  rank = kept_shelf(code)?.rank else next_rank()
+  store(shelf_key(code), json.encode(KeptShelf { name: level.name, rank }), :shelf)
+}
+
+// Only a rank that was written by hand could overflow, and that one is passed over.
+fn next_rank() -> Int {
+  kept_shelves().filter_map(((_, kept)) => kept.rank.checked_add(1)).max() else 1
 }
 
 // Says which shelf the next visit opens, if any.
 pub fn note_open(id: LevelId?) { _ = Storage.set(:local, "open", id?.saved_name()) }
 
-// It's none if that shelf's round was fired, or its day has left the dresser.
+// It's none if that shelf's round was fired, or it has left the dresser.
 pub fn last_open() -> Level? {
   name = try Storage.get(:local, "open")
+  if name.strip_prefix(shelf_prefix) is some(code) { return level_of(:handmade(code)) }
   ids = levels.all.map(level => level.id) + days.offered().map(date => LevelId.daily(date))
   level_of(try ids.first_where(id => id.saved_name() == name))
 }
 
-fn level_of(id: LevelId) -> Level {
+// It's none for a handmade shelf that isn't in the dresser, or is spoiled.
+fn level_of(id: LevelId) -> Level? {
   match id {
     :numbered(number) => levels.all[number - 1]
     :daily(date) => daily.level(date)
+    :handmade(code) => {
+      :playable(level) = handmade.check(code, (try kept_shelf(code)).name) else return none
+      level
+    }
   }
 }

@@ -3,7 +3,7 @@ import time { Date }
 import ./picture { shelf_of }
 import ./shelf { Shelf }
 
-pub type LevelId = numbered(Int) | daily(Date)
+pub type LevelId = numbered(Int) | daily(Date) | handmade(code: Text)
 
 // `par` is the fewest twists that make room.
 pub data Level { id: LevelId, name: Text, note: Text, par: Int, shelf: Shelf }
@@ -12,6 +12,7 @@ pub fn LevelId.title(self) -> Text {
   match self {
     :numbered(number) => "Shelf {number}"
     :daily(date) => "Shelf for {date}"
+    :handmade(_) => "Handmade"
   }
 }
 
@@ -20,6 +21,7 @@ pub fn LevelId.saved_name(self) -> Text {
   match self {
     :numbered(number) => "{number}"
     :daily(date) => "{date}"
+    :handmade(code) => "handmade/{code}"
   }
 }
 
@@ -28,6 +30,7 @@ pub fn LevelId.seed(self) -> Int {
   match self {
     :numbered(number) => number
     :daily(date) => date.day_number()
+    :handmade(code) => code.bytes.sum(mark => Int(mark))
   }
 }
 

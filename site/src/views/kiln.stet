@@ -33,7 +33,7 @@ pub view Kiln() {
   <div class="kiln stage-{firing.stage.name}">
     <div class="fire"></div>
     <svg
-      key={game.level.id.title()}
+      key={game.level.id.saved_name()}
       id="shelf"
       viewBox={@frame.view_box()}
       role="group"

@@ -1,0 +1,90 @@
+import test_tabs { css, role }
+import ./helpers {
+  choose, crossing, fire, like_18, marked, message, open_game, open_link, par, ring, shelf_name,
+  stars, title, twist, twists,
+}
+
+with test_tabs
+
+test "a link opens its shelf, which jams and fires like any other" {
+  tab = open_game()
+  tab.visit("/?shelf={ring}&name=Ring&par=9#top")
+  expect shelf_name(tab) == "Ring" and par(tab) == "3" and tab.address() == "/"
+  expect tab.name_of(css("#mug-1")) == "Mug 1, row 1, column 5, handle left"
+  expect tab.count(css(".gap")) == 2
+  for column in [3, 7] {
+    expect tab.count(role(:img, "Free cell, row 3, column {column}")) == 1
+  }
+
+  // The hole is at (300, 259.8), and this is the upper right side of the cell to its lower left.
+  twist(tab, 8, "clockwise")
+  expect marked(tab) == [6] and message(tab) == "Jammed! The marked mug would go off the shelf."
+  expect crossing(tab) == "translate(250.0 346.4) rotate(300)"
+
+  for mug in [1, 5, 1] { twist(tab, mug, "counterclockwise") }
+  fire(tab)
+  expect stars(tab) == "3 of 3 stars"
+}
+
+test "a link that can't be played says why, and the visit goes as if there were none" {
+  tab = open_game()
+  choose(tab, "4.")
+  twist(tab, 1, "counterclockwise")
+  keys = tab.stored_keys(:local)
+  (code, words) = each(
+    ("", "That link isn't a shelf."),
+    ("%ff%", "That link isn't a shelf."),
+    (ring[..42], "That link isn't a shelf."),
+    ("xxxx-xo43x-x1ooox-x2oxo7x-xo1o3x-xo4ox-xxxx", "That link isn't a shelf."),
+    ("xxxx-xo43x-x1ooox-x2oxo5x-xo1o4x-xo4ox-xxxx", "That link isn't a shelf."),
+    ("xxxx-xo43x-x1ooox-x2oxo5x-xo6o3x-xo4ox-xxxx", "That link isn't a shelf."),
+    ("xxxx-xo43x-x1ooox-x2ooo5x-xo1o3x-xo4ox-xxxx", "There's room already."),
+    ("xxxx-xo43x-x1ooox-x2oxo5x-xo1o5x-xo4ox-xxxx", "There's no way to make room."),
+    ("xxxx-xxxxx-xxxxxx-xxxxxxx-xxxxxx-xxxxx-xxxx", "There's no way to make room."),
+  )
+  open_link(tab, code, "Ring")
+  expect tab.count(css(".toast")) == 1 and tab.is_visible(words) and tab.address() == "/"
+  expect title(tab) == "Shelf 4" and twists(tab) == "1" and tab.stored_keys(:local) == keys
+}
+
+test "a link's name is decoded, trimmed and cut" {
+  (query, name) = each(
+    ("", "Handmade Shelf"),
+    ("&name=%20+", "Handmade Shelf"),
+    ("&name=+Two+words%2B", "Two words+"),
+    ("&name=100%", "100%"),
+    ("&name=WWWWWWWWWWWWWWWWWWWWWWWWWWWWWW", "WWWWWWWWWWWWWWWWWWWWWWWW"),
+  )
+  tab = open_game()
+  tab.visit("/?from=mail&shelf={ring}{query}")
+  expect shelf_name(tab) == name
+}
+
+test "a link's shelf is the last open one, with its round, until another is chosen" {
+  tab = open_game()
+  open_link(tab, ring, "Ring")
+  twist(tab, 1, "counterclockwise")
+  tab.reload()
+  expect shelf_name(tab) == "Ring" and title(tab) == "Handmade" and twists(tab) == "1"
+  choose(tab, "2.")
+  tab.reload()
+  expect title(tab) == "Shelf 2"
+}
+
+test "a handmade shelf with the mugs of shelf 18 has its own round and stars" {
+  tab = open_game()
+  tab.set_frame_rate(4)
+  choose(tab, "18.")
+  twist(tab, 1, "clockwise")
+  tab.visit("/?shelf={like_18}")
+  expect shelf_name(tab) == "Handmade Shelf" and par(tab) == "7" and twists(tab) == "0"
+  twist(tab, 1, "clockwise")
+  for mug in [1, 7, 5] { twist(tab, mug, "counterclockwise") }
+  twist(tab, 3, "clockwise")
+  for mug in [9, 15] { twist(tab, mug, "counterclockwise") }
+  fire(tab)
+  expect stars(tab) == "3 of 3 stars"
+  tab.click("See your dresser")
+  tab.click("18. Master Potter, 0 of 3 stars, 1 twist kept")
+  expect twists(tab) == "1"
+}

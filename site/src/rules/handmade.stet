@@ -1,0 +1,43 @@
+// A shelf that a player has packed. It's known by its code, and can be played only if it has a par.
+import unicode
+import ./code
+import ./levels { Level }
+import ./solver
+
+const longest_name = 24
+pub const default_name = "Handmade Shelf"
+
+pub table Flaw | words: Str {
+  not_a_shelf  | "That link isn't a shelf."
+  has_room     | "There's room already."
+  dead_end     | "There's no way to make room."
+  too_tangled  | "This one is too tangled to check."
+}
+
+pub type Checked = playable(Level) | flawed(Flaw)
+
+pub fn check(shelf_code: Str, name: Str) -> Checked {
+  shelf = code.read(shelf_code) else return :flawed(:not_a_shelf)
+  match solver.solve(shelf) {
+    :way(twists) if twists.is_empty() => :flawed(:has_room)
+    :way(twists) => :playable(Level {
+      id: :handmade(shelf_code),
+      name: name_from(name),
+      note: "",
+      par: twists.size,
+      shelf,
+    })
+    :dead_end => :flawed(:dead_end)
+    :gave_up => :flawed(:too_tangled)
+  }
+}
+
+// A cut can leave a space at the end, so it's trimmed twice.
+pub fn tidy(typed: Str) -> Str {
+  unicode.trim(unicode.first_graphemes(unicode.trim(typed), longest_name))
+}
+
+pub fn name_from(typed: Str) -> Text {
+  name = tidy(typed)
+  if name.is_empty() { default_name } else { name }
+}

@@ -1,0 +1,31 @@
+const ring = "xxxx-xo43x-x1ooox-x2oxo5x-xo1o3x-xo4ox-xxxx"
+
+test "a shelf with a par can be played" {
+  :playable(level) = check(ring, " Ring ") else panic("it has a par")
+  expect level.id == :handmade(ring) and level.name == "Ring" and level.par == 3
+  expect code.read(ring) == level.shelf
+}
+
+test "any other code has its flaw" {
+  (text, flaw) = each(
+    (ring[..42], Flaw.not_a_shelf),
+    ("xxxx-xo43x-x1ooox-x2ooo5x-xo1o3x-xo4ox-xxxx", Flaw.has_room),
+    ("xxxx-xo43x-x1ooox-x2oxo5x-xo1o5x-xo4ox-xxxx", Flaw.dead_end),
+    ("xxxx-xxxxx-xxxxxx-xxxxxxx-xxxxxx-xxxxx-xxxx", Flaw.dead_end),
+  )
+  expect check(text, "") == :flawed(flaw)
+}
+
+test "a name is trimmed, and cut to 24 characters" {
+  expect name_from(each("", " \t\n", "\u{a0}\u{3000}")) == "Handmade Shelf"
+  expect name_from("  Tom & Zoë's <b>#1\u{a0}") == "Tom & Zoë's <b>#1"
+  expect name_from("W".repeat(23) + " W") == "W".repeat(23)
+
+  letter = each("W", "ë", "e\u{308}", "☕", "👩\u{200d}🎨")
+  expect name_from("  " + letter.repeat(30)) == letter.repeat(24)
+}
+
+// Otherwise a name would change on its way through a link or the dresser.
+test "a name that's been tidied stays as it is" (typed: Text) {
+  expect name_from(name_from(typed)) == name_from(typed)
+}
