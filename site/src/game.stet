@@ -3,7 +3,7 @@ import ./firing
 import ./glazes { Decor }
 import ./rules/chain { Chain, Jam, Twist }
 import ./rules/hex { Spin }
-import ./rules/levels { Level }
+import ./rules/levels { Level, LevelId }
 import ./rules/round { Round }
 import ./rules/solver { Answer }
 import ./saved
@@ -13,7 +13,7 @@ import ./sound
 // dragged it a fraction of the way, or else has just had it refused.
 pub data Attempt { spin: Spin, fraction: F64 = 0.0, was_refused: Bool = false }
 
-pub var level: Level = saved.last_open() else saved.progress.first_unfired() else levels.all[0]
+pub var level: Level = saved.last_open() else first_unfired()
 pub var round = saved.round_of(@level)
 pub var selected: Int? = none
 pub var attempt: Attempt? = none
@@ -52,6 +52,8 @@ pub fn decor_of(mug: Int) -> Decor {
   glazes.decor(@level.id.seed() + @level.shelf.mugs.size - mug)
 }
 
+fn first_unfired() -> Level { saved.progress.first_unfired() else levels.all[0] }
+
 pub fn play(next: Level) {
   @level = next
   @selected = none
@@ -63,6 +65,11 @@ pub fn play(next: Level) {
 pub fn play_handmade(next: Level) {
   saved.add_shelf(next)
   play(next)
+}
+
+pub fn remove_handmade(id: LevelId) {
+  saved.remove_shelf(id)
+  if @level.id == id { play(first_unfired()) }
 }
 
 pub fn start_over() {

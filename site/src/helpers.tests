@@ -35,6 +35,15 @@ pub fn choose(tab: BrowserTab, label: Str) {
   tab.click(css(".nook[aria-label^='{label}']"))
 }
 
+// The labels of the dresser's handmade shelves.
+pub fn handmade_labels(tab: BrowserTab) -> List<Text> {
+  tab.click("Shelves")
+  count = tab.count(css(".cubby"))
+  labels = List.filled_by(count, i => tab.name_of(css(".cubby:nth-child({i + 1}) .nook")))
+  tab.click("Close")
+  labels
+}
+
 // Asks for a hint, and does what it says.
 pub fn follow_hint(tab: BrowserTab) {
   tab.click("Hint")

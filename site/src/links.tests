@@ -1,7 +1,7 @@
 import test_tabs { css, role }
 import ./helpers {
-  choose, crossing, fire, like_18, marked, message, open_game, open_link, par, ring, shelf_name,
-  stars, title, twist, twists,
+  choose, crossing, fire, handmade_labels, like_18, marked, message, open_game, open_link, par,
+  ring, shelf_name, stars, title, twist, twists,
 }
 
 with test_tabs
@@ -23,7 +23,9 @@ test "a link opens its shelf, which jams and fires like any other" {
 
   for mug in [1, 5, 1] { twist(tab, mug, "counterclockwise") }
   fire(tab)
-  expect stars(tab) == "3 of 3 stars"
+  expect stars(tab) == "3 of 3 stars" and handmade_labels(tab) == ["Ring, 3 of 3 stars"]
+  tab.click("Shelves")
+  expect tab.texts(css("#totals")) == ["0 of 18 shelves fired, with 0 of 54 stars."]
 }
 
 test "a link that can't be played says why, and the visit goes as if there were none" {
@@ -45,6 +47,7 @@ test "a link that can't be played says why, and the visit goes as if there were 
   open_link(tab, code, "Ring")
   expect tab.count(css(".toast")) == 1 and tab.is_visible(words) and tab.address() == "/"
   expect title(tab) == "Shelf 4" and twists(tab) == "1" and tab.stored_keys(:local) == keys
+  expect handmade_labels(tab) == []
 }
 
 test "a link's name is decoded, trimmed and cut" {

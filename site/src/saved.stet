@@ -12,6 +12,7 @@ import ./rules/round { KeptRound, Round, Stars }
 table Loss | warning: Str {
   twists | "This browser can't save your twists, so they'll go when the page is closed."
   shelf | "This browser can't save this shelf, so it'll go when the page is closed."
+  removal | "This browser can't remove that shelf for good, so it may come back."
 }
 
 // A handmade shelf in the dresser, whose code is in its key. Those that were added later have a
@@ -96,6 +97,11 @@ fn kept_shelves() -> List<(Text, KeptShelf)> {
   shelves.sorted_by(((_, kept)) => kept.rank).reversed()
 }
 
+// The dresser's handmade shelves, last added first.
+pub fn handmade_levels() -> List<Level> {
+  kept_shelves().filter_map(((code, _)) => level_of(:handmade(code)))
+}
+
 // A shelf that's there already keeps its place, and takes the new name.
 pub fn add_shelf(level: Level) {
   :handmade(code) = level.id else panic("only a handmade shelf is added")
@@ -106,6 +112,13 @@ pub fn add_shelf(level: Level) {
 // Only a rank that was written by hand could overflow, and that one is passed over.
 fn next_rank() -> Int {
   kept_shelves().filter_map(((_, kept)) => kept.rank.checked_add(1)).max() else 1
+}
+
+// Its stars stay, for when it's opened again.
+pub fn remove_shelf(id: LevelId) {
+  :handmade(code) = id else panic("only a handmade shelf is removed")
+  store(shelf_key(code), none, :removal)
+  store(round_key(id), none, :removal)
 }
 
 // Says which shelf the next visit opens, if any.

@@ -3,7 +3,7 @@ h3 { margin: 0.9rem 0 0.4rem; font: 700 1.15rem var(--font-heading) }
 
 .dresser {
   display: grid;
-  grid-template-columns: repeat(6, 1fr);
+  grid-template-columns: repeat(6, minmax(0, 1fr));
   overflow: hidden;
   border: 8px solid #7c4f2c;
   border-radius: 10px;
@@ -45,6 +45,26 @@ h3 { margin: 0.9rem 0 0.4rem; font: 700 1.15rem var(--font-heading) }
   --faint: #b08c68;
 }
 
+#handmade { outline: none }
+#handmade p { margin: 0 }
+.cubby { display: grid; grid-template: 1fr auto / minmax(0, 1fr) }
+.cubby .tag { overflow: hidden; overflow-wrap: anywhere }
+
+.remove {
+  display: flex;
+  align-items: center;
+  justify-content: center;
+  gap: 0.3rem;
+  min-height: 2rem;
+  border-radius: 0;
+  background: #633d20;
+  color: #fff6e6;
+  font-size: 0.75rem;
+  outline-offset: -3px;
+}
+
+.remove:hover { background: #8d140b }
+
 @media (max-width: 46rem) {
-  .dresser { grid-template-columns: repeat(3, 1fr) }
+  .dresser { grid-template-columns: repeat(3, minmax(0, 1fr)) }
 }

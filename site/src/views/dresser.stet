@@ -1,4 +1,5 @@
 // The dresser, which has the last mug from each shelf, and from which a shelf is chosen.
+import icons { Icon }
 import storage
 import ../days
 import ../game
@@ -29,6 +30,42 @@ pub view Dresser(on.choose: Level) {
       <Nook id={:daily(date)} label={day_label(ago)} on.choose={on.choose(daily.level(date))}/>
     }
   </div>
+  <Handmade on.choose={on.choose(value)}/>
+}
+
+view Handmade(on.choose: Level) {
+  var shelves = saved.handmade_levels()
+
+  live other_tabs =
+    storage.watch(saved.shelf_prefix, on.outside_change: @shelves = saved.handmade_levels())
+
+  fn remove(id: LevelId) {
+    game.remove_handmade(id)
+    @shelves.retain(level => level.id != id)
+  }
+
+  // This takes the focus from a shelf that's removed.
+  <section id="handmade" aria-label="Handmade" tabindex="-1">
+    <h3>"Handmade"</h3>
+    if @shelves.is_empty() {
+      <p class="muted">"A shelf that you play from the workshop, or from a link, is kept here."</p>
+    } else {
+      <div class="dresser">
+        for level in @shelves key level.id.saved_name() {
+          <div class="cubby">
+            <Nook id={level.id} label={level.name} on.choose={on.choose(level)}/>
+            <button
+              class="remove plain"
+              aria-label="Remove {level.name}"
+              on.click={remove(level.id)}
+            >
+              <Icon name={icons.trash_2}/>"Remove"
+            </button>
+          </div>
+        }
+      </div>
+    }
+  </section>
 }
 
 table day_label(ago: Int) -> Text {
