@@ -11,6 +11,9 @@ import ./views/dresser { Dresser }
 import ./views/help { Help }
 import ./views/kiln { Kiln }
 import ./views/panel { Panel }
+import ./views/toolbox { Toolbox }
+import ./views/worktop { Worktop }
+import ./workshop
 
 with Speaker = BrowserSpeaker {}
 
@@ -23,9 +26,19 @@ type Overlay = dresser | help
 view Page() {
   var overlay: Overlay? = none
 
-  <div class="studio" on.keydown={keys.press(event)}>
+  live other_room = if workshop.is_open { "Back to the kiln" } else { "Workshop" }
+
+  <div class="studio" on.keydown={if not workshop.is_open { keys.press(event) }}>
     <header>
       <h1>"Mind the Handles"</h1>
+      <button
+        class="ghost"
+        aria-label={@other_room}
+        on.click={if workshop.is_open { workshop.close() } else { workshop.open() }}
+      >
+        <Icon name={if workshop.is_open { icons.flame } else { icons.hammer }}/>
+        <span class="wide-only">{@other_room}</span>
+      </button>
       <button class="ghost" aria-label="Shelves" on.click={@overlay = :dresser}>
         <Icon name={icons.layout_grid}/><span class="wide-only">"Shelves"</span>
       </button>
@@ -41,12 +54,19 @@ view Page() {
         <Icon name={if saved.has_sound { icons.volume_2 } else { icons.volume_x }}/>
       </button>
     </header>
-    <main><Kiln/><Bench on.browse={@overlay = :dresser}/></main>
+    <main>
+      if workshop.is_open {
+        <Worktop/><Toolbox/>
+      } else {
+        <Kiln/><Bench on.browse={@overlay = :dresser}/>
+      }
+    </main>
     if @overlay is some(:dresser) {
       <Panel title="Your dresser" on.close={@overlay = none}>
         <Dresser
           on.choose={
             game.play(value)
+            workshop.close()
             @overlay = none
           }
         />

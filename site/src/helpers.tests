@@ -120,3 +120,40 @@ pub fn message(tab: BrowserTab) -> Text { tab.texts(css("#message")).join("") }
 
 // What a screen reader is told as it changes.
 pub fn heard(tab: BrowserTab) -> Text { tab.texts(role(:status)).join("") }
+
+// A cell of the workshop, whose rows and columns count from 1 on the whole hexagon.
+pub fn spot(row: Int, column: Int) -> Text {
+  css(".spot[aria-label^='Cell in row {row}, column {column}:']")
+}
+
+// This uses the keyboard, for the same reason as `pick`.
+pub fn work_on(tab: BrowserTab, tool: Str, row: Int, column: Int) {
+  tab.click(tool)
+  tab.focus(spot(row, column))
+  tab.press("enter")
+}
+
+// What a screen reader is told is in a cell.
+pub fn contents(tab: BrowserTab, row: Int, column: Int) -> Text {
+  tab.name_of(spot(row, column)).cut_text(": ").1 else "unlabeled"
+}
+
+// The workshop's shelf as a link's code, worked out from its labels alone.
+pub fn draft_code(tab: BrowserTab) -> Text {
+  facings = ["right", "down right", "down left", "left", "up left", "up right"]
+  var rows = List<Text>()
+  for i, length in [4, 5, 6, 7, 6, 5, 4] {
+    marks = List.filled_by(length, j => {
+      said = contents(tab, i + 1, 8 - length + 2 * j)
+      facing = facings.find_where(it => said == "mug, handle {it}")
+      if facing is some(way) { "{way + 1}" } else if said == "cut away" { "x" } else { "o" }
+    })
+    rows.push(marks.join(""))
+  }
+
+  rows.join("-")
+}
+
+pub fn worth(tab: BrowserTab) -> Text { tab.texts(css("#worth")).join("") }
+
+pub fn refusal(tab: BrowserTab) -> Text { tab.texts(css("#refusal")).join("") }

@@ -10,9 +10,9 @@ import ./rules/progress { Progress }
 import ./rules/round { KeptRound, Round, Stars }
 
 table Loss | warning: Str {
-  twists | "This browser can't save your twists, so they'll go when the page is closed."
-  shelf | "This browser can't save this shelf, so it'll go when the page is closed."
-  removal | "This browser can't remove that shelf for good, so it may come back."
+  twists   | "This browser can't save your twists, so they'll go when the page is closed."
+  shelf    | "This browser can't save this shelf, so it'll go when the page is closed."
+  removal  | "This browser can't remove that shelf for good, so it may come back."
 }
 
 // A handmade shelf in the dresser, whose code is in its key. Those that were added later have a
@@ -57,9 +57,7 @@ fn store(key: Str, text: Text?, loss: Loss) {
 // another shelf its round.
 pub fn round_key(id: LevelId) -> Text { "round/{id.saved_name()}" }
 
-fn kept_round(id: LevelId) -> KeptRound? {
-  json.try_decode<KeptRound>(try stored(round_key(id)))
-}
+fn kept_round(id: LevelId) -> KeptRound? { json.try_decode<KeptRound>(try stored(round_key(id))) }
 
 // The level's kept round, or a new one if it has none that can be read and that the rules allow.
 pub fn round_of(level: Level) -> Round {
@@ -70,7 +68,11 @@ pub fn round_of(level: Level) -> Round {
 // The count that the shelf would resume with.
 pub fn twists_kept(id: LevelId) -> Int {
   // A day's shelf takes a while to pack, so that's only done if there's a round to check.
-  if kept_round(id) is not none and level_of(id) is some(level) { round_of(level).now.twists } else { 0 }
+  if kept_round(id) is not none and level_of(id) is some(level) {
+    round_of(level).now.twists
+  } else {
+    0
+  }
 }
 
 // Call this only for a change, since it replaces whatever another tab has kept for the shelf.

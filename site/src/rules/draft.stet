@@ -19,6 +19,7 @@ pub table Refusal | words: Str {
   handle_there    | "A handle is there, so it can't be cut away."
   no_room         | "There's no room for another mug."
   is_clear        | "The hexagon is clear already."
+  nothing_to_undo | "There's nothing to undo."
 }
 
 pub fn empty() -> Shelf { Shelf(hexagon) }

@@ -3,11 +3,9 @@ import ../firing { Stage }
 import ../game
 import ../geometry { Pose }
 import ../rules/mug { Mug }
+import ./glide { glide }
 import ./place { place_of }
 import ./top_mug { Finish, TopMug }
-
-// The time in which a gliding mug covers about two thirds of the way that's left.
-const glide_ms = 65.0
 
 table finish_at(stage: Stage) -> Finish {
   :cold or :loading => :raw
@@ -30,20 +28,7 @@ fn pick_by_focus(mug: Int) {
 }
 
 pub view Piece(number: Int, mug: Mug, target: Pose) {
-  var pose = target
-
-  task glide {
-    run while @pose != target
-
-    var last_frame = await Window.next_frame()
-    loop {
-      now = await Window.next_frame()
-      next = @pose.toward(target, 1.0 - ((last_frame - now) / glide_ms).exp())
-      last_frame = now
-      is_instant = Window.matches_media("(prefers-reduced-motion: reduce)")
-      @pose = if is_instant or next.is_near(target) { target } else { next }
-    }
-  }
+  live gliding = glide(target)
 
   <g
     id="mug-{number + 1}"
@@ -62,7 +47,7 @@ pub view Piece(number: Int, mug: Mug, target: Pose) {
     on.keydown.enter={game.select(number)}
     on.keydown.space.prevent={game.select(number)}
   >
-    <TopMug pose={@pose} decor={game.decor_of(number)} finish={finish_at(firing.stage)}/>
-    <circle class="ring" r="49" transform={@pose.at.translation()}/>
+    <TopMug pose={@gliding.pose} decor={game.decor_of(number)} finish={finish_at(firing.stage)}/>
+    <circle class="ring" r="49" transform={@gliding.pose.at.translation()}/>
   </g>
 }

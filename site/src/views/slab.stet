@@ -3,7 +3,7 @@ import ../geometry { center }
 import ../rules/shelf { Shelf }
 import ./place { place_of }
 
-const hexagon = "0,-57.7 50,-28.9 50,28.9 0,57.7 -50,28.9 -50,-28.9"
+pub const cell_outline = "0,-57.7 50,-28.9 50,28.9 0,57.7 -50,28.9 -50,-28.9"
 
 pub view Slab(shelf: Shelf, shows_gaps: Bool) {
   <g class="side" transform="translate(0 14)"><Hexagons shelf={shelf}/></g>
@@ -14,7 +14,7 @@ pub view Slab(shelf: Shelf, shows_gaps: Bool) {
       class="gap"
       role="img"
       aria-label="Free cell, {place_of(cell, shelf)}"
-      points={hexagon}
+      points={cell_outline}
       transform="{center(cell).translation()} scale(0.8)"
     />
   }
@@ -22,6 +22,6 @@ pub view Slab(shelf: Shelf, shows_gaps: Bool) {
 
 view Hexagons(shelf: Shelf) {
   for i, cell in shelf.cells key i {
-    <polygon points={hexagon} transform={center(cell).translation()}/>
+    <polygon points={cell_outline} transform={center(cell).translation()}/>
   }
 }

@@ -1,0 +1,80 @@
+// The shelf that's being made, and all that its maker can do to it.
+import json { Json }
+import storage
+import extra/undo
+import ./rules/code
+import ./rules/draft { Refusal, Tool }
+import ./rules/handmade
+import ./rules/hex { Cell }
+import ./sound
+
+// The shelf is kept as its code, so nothing that's stored can put a mug where the rules wouldn't.
+data KeptDraft { code: Text = "", name: Text = "" }
+KeptDraft is Json
+
+pub type Outcome = changed_cell(Cell) | changed_shelf | refused(Refusal)
+
+live slot = storage.slot("draft", KeptDraft {}, on.outside_change: forget_edits())
+var history = undo.History<Text>.new(max_steps: Size.largest())
+
+pub var is_open = false
+pub var tool = Tool.set_or_turn
+
+// What came of the last edit.
+pub var outcome = Outcome.changed_shelf
+
+pub live shelf = code.read(@slot.value.code) else draft.empty()
+pub live name = @slot.value.name
+pub live can_undo = @history.can_undo()
+
+// It's checked just as its link would be, but without the name, so that typing starts no search.
+pub live shelf_code = code.write(@shelf)
+pub live checked = handmade.check(@shelf_code, "")
+
+pub fn open() { @is_open = true }
+
+pub fn close() { @is_open = false }
+
+pub fn choose_tool(next: Tool) { @tool = next }
+
+pub fn rename(typed: Str) { @slot.change(it => it.name = typed) }
+
+pub fn use_tool(used: Tool, cell: Cell) {
+  next = draft.use_tool(@shelf, used, cell) catch why { return refuse(why) }
+  change_to(code.write(next), :changed_cell(cell))
+}
+
+pub fn pack() {
+  next = draft.pack(@shelf, Random.below(1 << 32)) catch why { return refuse(why) }
+  change_to(code.write(next), :changed_shelf)
+}
+
+pub fn clear() {
+  next = draft.clear(@shelf) catch why { return refuse(why) }
+  change_to(code.write(next), :changed_shelf)
+}
+
+pub fn undo_edit() {
+  var earlier = @shelf_code
+  if not @history.undo(edit earlier) { return refuse(:nothing_to_undo) }
+  @slot.change(it => it.code = earlier)
+  @outcome = :changed_shelf
+}
+
+fn change_to(next: Str, next_outcome: Outcome) {
+  @history.record(@shelf_code)
+  @slot.change(it => it.code = next)
+  @outcome = next_outcome
+  sound.clink(1)
+}
+
+fn refuse(why: Refusal) {
+  @outcome = :refused(why)
+  sound.knock()
+}
+
+// Undo would otherwise erase what another tab has done.
+fn forget_edits() {
+  @history.clear()
+  @outcome = :changed_shelf
+}
