@@ -28,7 +28,7 @@ view Page() {
 
   live other_room = if workshop.is_open { "Back to the kiln" } else { "Workshop" }
 
-  <div class="studio" on.keydown={if not workshop.is_open { keys.press(event) }}>
+  <div class="studio" on.keydown={keys.press(event)}>
     <header>
       <h1>"Mind the Handles"</h1>
       <button

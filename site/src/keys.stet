@@ -1,6 +1,9 @@
 // The keyboard's shortcuts.
 import widgets/shortcuts { Command }
+import ./cursor { Way }
 import ./game
+import ./rules/draft { Tool }
+import ./workshop
 
 type Shortcut = counterclockwise | clockwise | fire | hint | undo | restart
 
@@ -13,9 +16,43 @@ pub const commands: List<Command<Shortcut>> = [
   Command { id: Shortcut.restart, label: "Restart", keys: "r" },
 ]
 
+type WorkshopShortcut = move(Way) | use(Tool) | undo
+
+pub const workshop_commands: List<Command<WorkshopShortcut>> = [
+  Command { id: WorkshopShortcut.use(:set_or_turn), label: "Set or turn a mug", keys: "m" },
+  Command { id: WorkshopShortcut.use(:take_off), label: "Take a mug off", keys: "t" },
+  Command { id: WorkshopShortcut.use(:cut_or_mend), label: "Cut or mend a cell", keys: "c" },
+  Command { id: WorkshopShortcut.undo, label: "Undo", keys: "z" },
+]
+
+// The help gives these in a sentence, and not a line each.
+const arrow_commands: List<Command<WorkshopShortcut>> = [
+  Command { id: WorkshopShortcut.move(:left), label: "Go left", keys: "left" },
+  Command { id: WorkshopShortcut.move(:right), label: "Go right", keys: "right" },
+  Command { id: WorkshopShortcut.move(:up), label: "Go up", keys: "up" },
+  Command { id: WorkshopShortcut.move(:down), label: "Go down", keys: "down" },
+]
+
 var listener = shortcuts.Listener()
 
 pub fn press(event: KeyEvent) {
+  if workshop.is_open { press_in_workshop(event) } else { press_in_play(event) }
+}
+
+fn press_in_workshop(event: KeyEvent) {
+  shortcut = @listener.press(event, workshop_commands + arrow_commands) else return
+  match shortcut {
+    :move(way) => cursor.move(way)
+    _ if event.repeat => {}
+    :use(tool) => {
+      cursor.focus()
+      workshop.use_tool(tool, cursor.cell)
+    }
+    :undo => workshop.undo_edit()
+  }
+}
+
+fn press_in_play(event: KeyEvent) {
   // A key that's held down would spend twists faster than anyone could watch.
   shortcut = @listener.press(event, commands) else return
   if event.repeat { return }

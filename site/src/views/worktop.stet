@@ -1,4 +1,5 @@
 // The workshop's hexagon, seen from above. Each of its cells is a button, even one that's cut away.
+import ../cursor
 import ../geometry { Frame, center, pose_of }
 import ../glazes
 import ../rules/code { hexagon }
@@ -27,7 +28,7 @@ pub view Worktop() {
           <Greenware mug={mug}/>
         }
       </g>
-      for i, cell in hexagon key i { <Spot number={i} cell={cell}/> }
+      for i, cell in hexagon key i { <Spot cell={cell}/> }
     </svg>
   </div>
 }
@@ -45,15 +46,16 @@ view Greenware(mug: Mug) {
   </g>
 }
 
-view Spot(number: Int, cell: Cell) {
+view Spot(cell: Cell) {
   <polygon
-    id="cell-{number}"
+    id={cursor.id_of(cell)}
     class="spot"
     points={cell_outline}
     transform={center(cell).translation()}
     role="button"
-    tabindex="0"
+    tabindex={if cursor.cell == cell { 0 } else { -1 }}
     aria-label={describe(cell, workshop.shelf)}
+    on.focus={cursor.place(cell)}
     on.click={workshop.use_tool(workshop.tool, cell)}
     on.keydown.enter={if not event.repeat { workshop.use_tool(workshop.tool, cell) }}
     on.keydown.space.prevent={if not event.repeat { workshop.use_tool(workshop.tool, cell) }}
