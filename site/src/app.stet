@@ -2,7 +2,7 @@ import icons { Icon }
 import widgets/toasts
 import ./game
 import ./keys
-import ./links
+import ./links { BrowserCopier, Copier }
 import ./rules/progress { Progress }
 import ./saved
 import ./speaker { BrowserSpeaker, Speaker }
@@ -16,6 +16,7 @@ import ./views/worktop { Worktop }
 import ./workshop
 
 with Speaker = BrowserSpeaker {}
+with Copier = BrowserCopier {}
 
 // Stars are only saved by the step that adds the last mug.
 claim never uses saved.record except [game.load]

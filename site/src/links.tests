@@ -1,7 +1,7 @@
-import test_tabs { css, role }
+import test_tabs { css, open_tab, role, wait }
 import ./helpers {
-  choose, crossing, fire, handmade_labels, like_18, marked, message, open_game, open_link, par,
-  ring, shelf_name, stars, title, twist, twists,
+  all_drawn, choose, crossing, fire, handmade_labels, like_18, marked, message, open_game,
+  open_link, par, ring, shelf_name, stars, title, twist, twists,
 }
 
 with test_tabs
@@ -90,4 +90,46 @@ test "a handmade shelf with the mugs of shelf 18 has its own round and stars" {
   tab.click("See your dresser")
   tab.click("18. Master Potter, 0 of 3 stars, 1 twist kept")
   expect twists(tab) == "1"
+}
+
+test "a copied link gives another browser the same start and name, before and after firing" {
+  name = each("Tom & Zoë's <b>#1", "1+1=2? 100% ☕ &shelf=x")
+  tab = open_game()
+  open_link(tab, ring, name)
+  start = all_drawn(tab)
+  for mug in [1, 5, 1] { twist(tab, mug, "counterclockwise") }
+  if each(false, true) { fire(tab) }
+  tab.click("Copy link")
+  expect tab.has_text("Copy link", "Copied") and tab.count(role(:dialog)) == 0
+  wait(3s)
+  expect not tab.has_text("Copy link", "Copied")
+
+  link = tab.copied() else "nothing"
+  (_, some(address)) = link.cut_text("://") else panic("a link has to name its site")
+  friend = open_tab(address.trim_prefix(address.cut('/').0), browser: "friend")
+  expect shelf_name(friend) == name and all_drawn(friend) == start and twists(friend) == "0"
+}
+
+test "only a handmade shelf offers its link or a copy" {
+  tab = open_game()
+  open_link(tab, ring, "Ring")
+  expect tab.is_visible("Copy link") and tab.is_visible("Edit a copy")
+  choose(tab, each("1.", "Today"))
+  expect not tab.is_visible("Copy link") and not tab.is_visible("Edit a copy")
+}
+
+data RefusingCopier {}
+
+RefusingCopier is Copier {
+  fn write(self, _text: Str) -> Copier.write { :refused }
+}
+
+test "the link is shown if the browser won't copy it" with Copier = RefusingCopier {} {
+  tab = open_game()
+  open_link(tab, ring, "Ring")
+  if each(false, true) { tab.click("Edit a copy") }
+  tab.click("Copy link")
+  expect tab.value(css("#link")).ends_with("/?shelf={ring}&name=Ring") and tab.copied() is none
+  tab.click("Close")
+  expect tab.count(css("#link")) == 0 and not tab.has_text("Copy link", "Copied")
 }

@@ -2,20 +2,25 @@
 import json { Json }
 import storage
 import extra/undo
+import ./game
 import ./rules/code
 import ./rules/draft { Refusal, Tool }
 import ./rules/handmade
 import ./rules/hex { Cell }
+import ./rules/levels { Level }
 import ./sound
 
 // The shelf is kept as its code, so nothing that's stored can put a mug where the rules wouldn't.
 data KeptDraft { code: Text = "", name: Text = "" }
 KeptDraft is Json
 
+// What Undo brings back. It has a name only if the edit replaced that, so Undo loses no typing.
+data Earlier { code: Text, name: Text? = none }
+
 pub type Outcome = changed_cell(Cell) | changed_shelf | refused(Refusal)
 
 live slot = storage.slot("draft", KeptDraft {}, on.outside_change: forget_edits())
-var history = undo.History<Text>.new(max_steps: Size.largest())
+var history = undo.History<Earlier>.new(max_steps: Size.largest())
 
 pub var is_open = false
 pub var tool = Tool.set_or_turn
@@ -31,7 +36,10 @@ pub live can_undo = @history.can_undo()
 pub live shelf_code = code.write(@shelf)
 pub live checked = handmade.check(@shelf_code, "")
 
-pub fn open() { @is_open = true }
+pub fn open() {
+  @is_open = true
+  @outcome = :changed_shelf
+}
 
 pub fn close() { @is_open = false }
 
@@ -54,15 +62,31 @@ pub fn clear() {
   change_to(code.write(next), :changed_shelf)
 }
 
+pub fn edit_a_copy(level: Level) {
+  copied = KeptDraft { code: code.write(level.shelf), name: level.name }
+  if copied != @slot.value {
+    @history.record(Earlier { code: @shelf_code, name: @name })
+    @slot.set(copied)
+  }
+
+  open()
+}
+
+pub fn play() {
+  :playable(level) = handmade.check(@shelf_code, @name) else return
+  game.play_handmade(level)
+  close()
+}
+
 pub fn undo_edit() {
-  var earlier = @shelf_code
+  var earlier = Earlier { code: @shelf_code }
   if not @history.undo(edit earlier) { return refuse(:nothing_to_undo) }
-  @slot.change(it => it.code = earlier)
+  @slot.change(it => it = KeptDraft { code: earlier.code, name: earlier.name else it.name })
   @outcome = :changed_shelf
 }
 
 fn change_to(next: Str, next_outcome: Outcome) {
-  @history.record(@shelf_code)
+  @history.record(Earlier { code: @shelf_code })
   @slot.change(it => it.code = next)
   @outcome = next_outcome
   sound.clink(1)

@@ -1,7 +1,7 @@
 import test_tabs { BrowserTab, css, open_blank_tab, wait }
 import ./helpers {
-  choose, contents, draft_code, heard, open_game, refusal, ring, spot, title, twists, work_on,
-  worth,
+  choose, contents, draft_code, easy_ring, fire, handmade_labels, open_link, par, shelf_name, twist,
+  heard, open_game, refusal, ring, spot, title, twists, work_on, worth,
 }
 
 with test_tabs
@@ -20,6 +20,10 @@ fn open_with_draft(draft_text: Str) -> BrowserTab {
   tab
 }
 
+fn offers(tab: BrowserTab) -> List<Bool> {
+  [tab.is_visible("Play it"), tab.is_visible("Copy link")]
+}
+
 test "two mugs are set, the rest is packed and undone, and the draft outlasts a reload" {
   tab = open_workshop()
   expect draft_code(tab) == blank and tab.is_disabled("Undo")
@@ -32,6 +36,7 @@ test "two mugs are set, the rest is packed and undone, and the draft outlasts a 
   work_on(tab, "Cut or mend", 1, 6)
   expect heard(tab) == "A handle is there, so it can't be cut away. There's room already."
   expect draft_code(tab) == two and worth(tab) == "There's room already."
+  expect offers(tab) == [false, false]
 
   tab.click("Pack the rest")
   packed = code.read(draft_code(tab)) else panic("it's a shelf")
@@ -45,6 +50,55 @@ test "two mugs are set, the rest is packed and undone, and the draft outlasts a 
   tab.reload()
   tab.click("Workshop")
   expect draft_code(tab) == two and tab.value("Name") == "Two mugs"
+}
+
+test "a copy of the ring is edited, sent and played" {
+  tab = open_game()
+  open_link(tab, ring, "Ring")
+  tab.click("Edit a copy")
+  expect worth(tab) == "Par 3." and offers(tab) == [true, true] and tab.value("Name") == "Ring"
+  work_on(tab, "Set or turn", 4, 5)
+  expect refusal(tab) == "A mug's handle would have no place there." and draft_code(tab) == ring
+
+  work_on(tab, "Set or turn", 5, 10)
+  expect contents(tab, 5, 10) == "mug, handle up left"
+  expect worth(tab) == "There's no way to make room." and offers(tab) == [false, false]
+  work_on(tab, "Set or turn", 5, 10)
+  expect worth(tab) == "Par 3."
+  work_on(tab, "Cut or mend", 4, 7)
+  expect worth(tab) == "There's room already."
+  tab.click("Undo")
+  work_on(tab, "Set or turn", 3, 4)
+  expect worth(tab) == "Par 2."
+
+  tab.click("Copy link")
+  expect (tab.copied() else "").ends_with("/?shelf={easy_ring}&name=Ring")
+  expect handmade_labels(tab).size == 1
+  tab.type("Name", "Easy")
+  tab.click("Play it")
+  expect shelf_name(tab) == "Easy" and par(tab) == "2"
+  expect handmade_labels(tab) == ["Easy, 0 of 3 stars", "Ring, 0 of 3 stars"]
+}
+
+test "Edit a copy takes the starting arrangement, and Undo brings back the draft and its name" {
+  tab = open_game()
+  open_link(tab, ring, "Ring")
+  tab.click("Workshop")
+  work_on(tab, "Set or turn", 1, 4)
+  tab.type("Name", "Mine")
+  tab.click("Back to the kiln")
+  for mug in [1, 5, 1] { twist(tab, mug, "counterclockwise") }
+  if each(false, true) { fire(tab) }
+
+  // The second copy changes nothing, so one Undo takes back both.
+  for target in ["Edit a copy", "Back to the kiln", "Edit a copy"] { tab.click(target) }
+  expect draft_code(tab) == ring and tab.value("Name") == "Ring"
+  tab.click("Undo")
+  expect draft_code(tab) == "1" + blank[1..] and tab.value("Name") == "Mine"
+  tab.click("Undo")
+  expect draft_code(tab) == blank and tab.value("Name") == "Mine"
+  tab.click("Back to the kiln")
+  expect shelf_name(tab) == "Ring" and twists(tab) == "3"
 }
 
 test "the mugs, the free cells and the holes are drawn where they are" {

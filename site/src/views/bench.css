@@ -19,6 +19,9 @@
 h2 { margin-block: 0.1rem 0.4rem; font: 700 2rem / 1.1 var(--font-heading) }
 .note { min-height: 3lh; font-size: 1rem }
 
+.sharing { display: flex; gap: 0.5rem }
+.sharing > :global(button) { flex: 1 }
+
 .tally { display: flex; margin: 0; text-align: center }
 .tally div { flex: 1 }
 .tally div + div { border-inline-start: 1px solid var(--border) }

@@ -1,16 +1,27 @@
 // The potter's bench beside the kiln, with the score, what to do next and the controls.
 import icons { Icon }
 import ../game
+import ../workshop
 import ./advice { advice }
+import ./copy_link { CopyLink }
 import ./side_mug { SideMug }
 import ./verdict { Verdict }
 
 pub view Bench(on.browse) {
-  <section class="bench" aria-label="Bench">
+  <section class="bench" class.handmade={game.level.id is :handmade(_)} aria-label="Bench">
     <hgroup>
       <p class="kicker">{game.level.id.title()}</p>
       <h2>{game.level.name}</h2>
-      <p class="note">{game.level.note}</p>
+      if game.level.id is :handmade(code) {
+        <div class="sharing">
+          <CopyLink class="small" shelf_code={code} name={game.level.name}/>
+          <button class="small" on.click={workshop.edit_a_copy(game.level)}>
+            <Icon name={icons.pencil}/>"Edit a copy"
+          </button>
+        </div>
+      } else {
+        <p class="note">{game.level.note}</p>
+      }
     </hgroup>
     <dl class="tally">
       <div><dt>"Twists"</dt><dd id="twists">{game.round.now.twists}</dd></div>

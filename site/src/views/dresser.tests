@@ -1,14 +1,11 @@
 // The dresser's handmade shelves.
 import test_tabs { BrowserTab, css }
 import ../helpers {
-  choose, fire, handmade_labels, like_18, open_game, open_link, ring, shelf_name, stars, title,
+  choose, easy_ring, fire, handmade_labels, like_18, open_game, open_link, ring, shelf_name, stars, title,
   twist, twists,
 }
 
 with test_tabs
-
-// The ring with one mug turned, which has a par of 2.
-const easy_ring = "xxxx-xo43x-x2ooox-x2oxo5x-xo1o3x-xo4ox-xxxx"
 
 fn remove(tab: BrowserTab, name: Str) {
   tab.click("Shelves")

@@ -44,6 +44,10 @@ input { width: 100%; min-width: 0; height: 2.75rem; font: 700 1.2rem var(--font-
 .playable #worth { font: 700 2.2rem / 1.1 var(--font-heading); font-variant-numeric: lining-nums }
 #refusal { color: light-dark(#8d140b, #ffc9c2); font-size: 0.95rem }
 
+.offers { display: flex; flex: none; align-items: center; justify-content: center; gap: 0.4rem; height: 2.75rem }
+.offers > :global(button) { flex: 1; height: 100% }
+.caption { color: var(--muted-foreground); font: italic 0.95rem / 1.2 var(--font-heading); text-align: center }
+
 @media (max-height: 48rem) {
   .toolbox { gap: 0.6rem; padding-block: 1rem }
   .last-mug { display: none }
@@ -60,6 +64,7 @@ input { width: 100%; min-width: 0; height: 2.75rem; font: 700 1.2rem var(--font-
   .note, .last-mug { display: none }
   h2 { position: absolute; clip-path: inset(50%) }
   .buttons button { min-height: 2.5rem }
+  .offers { height: 2.5rem }
   .appraisal { gap: 0; min-height: 0 }
   #worth { font-size: 1.05rem }
   .playable #worth { font-size: 1.4rem }

@@ -5,6 +5,7 @@ import ../rules/draft { Tool }
 import ../rules/handmade
 import ../rules/levels { LevelId }
 import ../workshop
+import ./copy_link { CopyLink }
 import ./place { describe }
 import ./side_mug { SideMug }
 
@@ -56,6 +57,14 @@ pub view Toolbox() {
       <button class="ghost" on.click={workshop.clear()}><Icon name={icons.eraser}/>"Clear"</button>
     </div>
     <Appraisal/>
+    <div class="offers">
+      if workshop.checked is :playable(_) {
+        <button class="primary" on.click={workshop.play()}><Icon name={icons.play}/>"Play it"</button>
+        <CopyLink shelf_code={workshop.shelf_code} name={workshop.name}/>
+      } else {
+        <p class="caption">"Once it has a par, it can be played or sent."</p>
+      }
+    </div>
   </section>
 }
 
