@@ -7,11 +7,14 @@ import ./copy_link { CopyLink }
 import ./side_mug { SideMug }
 import ./verdict { Verdict }
 
+// A handmade shelf's name is set smaller if it has more characters than this.
+const short_name = 14
+
 pub view Bench(on.browse) {
   <section class="bench" class.handmade={game.level.id is :handmade(_)} aria-label="Bench">
     <hgroup>
       <p class="kicker">{game.level.id.title()}</p>
-      <h2>{game.level.name}</h2>
+      <h2 class.long={game.level.name.char_count() > short_name}>{game.level.name}</h2>
       if game.level.id is :handmade(code) {
         <div class="sharing">
           <CopyLink class="small" shelf_code={code} name={game.level.name}/>
