@@ -189,6 +189,23 @@ test "the workshop works for the visit in a browser that won't store its draft" 
   expect draft_code(tab) == "1" + blank[1..]
 }
 
+test "How to play explains the workshop and its keys" {
+  tab = open_workshop()
+  tab.click("How to play")
+  for words in ["Choose a tool, and press a cell", "copy its link", "Cut or mend a cell"] {
+    expect tab.has_text(css("#workshop-help"), words)
+  }
+}
+
+test "pressing things at random in the workshop breaks nothing" {
+  set_time_limit(120s)
+  tab = open_game()
+  tab.set_frame_rate(4)
+  open_link(tab, ring, "Ring")
+  tab.click("Edit a copy")
+  tab.run_random_steps(80)
+}
+
 test "choosing a shelf in the dresser leaves the workshop" {
   tab = open_workshop()
   choose(tab, "4.")

@@ -8,7 +8,7 @@ h3 { margin: 0 0 0.2rem; font: 700 1.15rem var(--font-heading) }
 p + h3 { margin-top: 1rem }
 p { margin: 0; color: var(--foreground); font-size: 0.9rem }
 
-.small-print {
+.small-print, #workshop-help {
   display: grid;
   grid-template-columns: repeat(auto-fit, minmax(15rem, 1fr));
   gap: 2rem;

@@ -52,6 +52,30 @@ pub view Help() {
       <shortcuts.Sheet commands={keys.commands}/>
     </div>
   </div>
+  <WorkshopHelp/>
+}
+
+view WorkshopHelp() {
+  <div id="workshop-help">
+    <div>
+      <h3>"The workshop"</h3>
+      <p>
+        "Pack a shelf of your own in the workshop, which the hammer opens. Choose a tool, and press a cell "
+        "to set a mug, turn its handle, take it off, or cut the cell away or put it back. "
+        "“Pack the rest” adds mugs until there's no room. Here, rows and columns count on the whole hexagon."
+      </p>
+      <h3>"Sending a shelf"</h3>
+      <p>
+        "A shelf has a par once it has no room, but twists can make some. Then you can play it, "
+        "or copy its link for a friend. Each one that you open is kept in your dresser, under Handmade."
+      </p>
+    </div>
+    <div class="wide-only">
+      <h3>"Workshop keys"</h3>
+      <p>"The arrows go from cell to cell, and Enter uses the chosen tool."</p>
+      <shortcuts.Sheet commands={keys.workshop_commands}/>
+    </div>
+  </div>
 }
 
 view Lesson(title: Str, shelf: Shelf, twisted: Int, children: view()) {
