@@ -151,6 +151,7 @@ pub fn draft_code(tab: BrowserTab) -> Text {
       facing = facings.find_where(it => said == "mug, handle {it}")
       if facing is some(way) { "{way + 1}" } else if said == "cut away" { "x" } else { "o" }
     })
+
     rows.push(marks.join(""))
   }
 

@@ -25,9 +25,58 @@ pub table Refusal | words: Str {
 pub fn empty() -> Shelf { Shelf(hexagon) }
 
 pub fn use_tool(draft: Shelf, tool: Tool, cell: Cell) -> Shelf fails Refusal {
+  spec is_bare = every mug in draft.mugs { not mug.covers(cell) }
+
+  // No tool moves, adds or loses a mug or a cell, except at the cell that it's used on.
+  claim if succeeds {
+    every mug: Mug {
+      (if draft.mugs.has(mug) and not mug.covers(cell) { result.mugs.has(mug) })
+        and (if result.mugs.has(mug) { draft.mugs.has(mug) or tool == :set_or_turn })
+    }
+  }
+
+  claim if succeeds {
+    every other: Cell {
+      (result.cells.has(other) != draft.cells.has(other))
+        == (tool == :cut_or_mend and other == cell)
+    }
+  }
+
+  // Only a cell that has nothing in it is cut or mended, and only a mug is taken off.
+  claim if tool == :cut_or_mend { succeeds == is_bare }
+  claim if tool == :take_off { fails == is_bare }
+  claim if tool == :take_off and succeeds {
+    every mug in result.mugs { not mug.covers(cell) }
+  }
+
+  // A new mug's handle takes the first free neighbor, clockwise from the right.
+  claim if tool == :set_or_turn and is_bare {
+    spec start = Mug { body: cell, facing: :east }
+    if succeeds {
+      gains_first_fit(draft, result, start, 0)
+    } else {
+      not fits_by(draft, start, 0, 6)
+    }
+  }
+
+  // A turned one takes the next, clockwise from where it was.
+  claim every mug in draft.mugs {
+    if tool == :set_or_turn and mug.covers(cell) {
+      spec others = draft.without_mug(mug)
+      if succeeds {
+        gains_first_fit(others, result, mug, 1)
+      } else {
+        not fits_by(others, mug, 1, 6)
+      }
+    }
+  }
+
   match (tool, draft.mug_at(cell)) {
-    (:set_or_turn, none) => set_mug(draft, cell)
-    (:set_or_turn, some(mug)) => turn(draft, mug)
+    (:set_or_turn, none) => {
+      if not draft.cells.has(cell) { fail :cut_away }
+      with_first_fit(draft, Mug { body: cell, facing: :east }, 0) else fail :no_place
+    }
+    (:set_or_turn, some(mug)) => with_first_fit(draft.without_mug(mug), mug, 1) else fail :no_turn
     (:take_off, none) => fail :no_mug
     (:take_off, some(mug)) => draft.without_mug(mug)
     (:cut_or_mend, none) => if draft.cells.has(cell) {
@@ -39,26 +88,34 @@ pub fn use_tool(draft: Shelf, tool: Tool, cell: Cell) -> Shelf fails Refusal {
   }
 }
 
-fn set_mug(draft: Shelf, body: Cell) -> Shelf fails Refusal {
-  if not draft.cells.has(body) { fail :cut_away }
-  with_first_fit(draft, body, from: :east, tries: 6) else fail :no_place
-}
+// Adds the mug with its handle swung clockwise, by the fewest steps from `least` on that fit.
+fn with_first_fit(draft: Shelf, mug: Mug, least: Int) -> Shelf? {
+  proved require 0 <= least <= 6
+  claim if result is some(after) {
+    after.cells == draft.cells and gains_first_fit(draft, after, mug, least)
+  }
 
-fn turn(draft: Shelf, mug: Mug) -> Shelf fails Refusal {
-  next = mug.facing.turned(:clockwise)
-  with_first_fit(draft.without_mug(mug), mug.body, from: next, tries: 5) else fail :no_turn
-}
+  claim if result is none { not fits_by(draft, mug, least, 6) }
 
-// Adds a mug whose handle faces the first way that fits, going clockwise.
-fn with_first_fit(take draft: Shelf, body: Cell, from: Direction, tries: Int) -> Shelf? {
-  for steps in 0..tries {
-    if draft.add(Mug { body, facing: Direction.all[(Int(from) + steps) % 6] }) { return draft }
+  for steps in least..6 {
+    invariant not fits_by(draft, mug, least, steps)
+
+    var after = copy draft
+    if after.add(Mug { body: mug.body, facing: Direction.all[(Int(mug.facing) + steps) % 6] }) {
+      return after
+    }
   }
 
   none
 }
 
 pub fn pack(take draft: Shelf, seed: Int) -> Shelf fails Refusal {
+  claim fails == (draft.find_room() is none)
+  claim if succeeds { result.find_room() is none }
+  claim if succeeds {
+    result.cells == draft.cells and draft.mugs.is_prefix_of(result.mugs)
+  }
+
   if draft.find_room() is none { fail :no_room }
   var rng = random.new(seed)
   packer.fill(edit draft, edit rng)
@@ -68,4 +125,22 @@ pub fn pack(take draft: Shelf, seed: Int) -> Shelf fails Refusal {
 pub fn clear(draft: Shelf) -> Shelf fails Refusal {
   if draft == empty() { fail :is_clear }
   empty()
+}
+
+// What follows is the vocabulary of the claims above.
+
+// The mug, with its handle this many steps further round clockwise.
+spec fn swung(mug: Mug, steps: Int) -> Mug {
+  Mug { body: mug.body, facing: Direction.all[(Int(mug.facing) + steps).floor_mod(6)] }
+}
+
+spec fn fits_by(shelf: Shelf, mug: Mug, from: Int, to: Int) -> Bool {
+  any steps in from..to { shelf.has_room_for(swung(mug, steps)) }
+}
+
+// The shelf has one more mug, which is this one swung by the fewest steps that fit.
+spec fn gains_first_fit(before: Shelf, after: Shelf, mug: Mug, least: Int) -> Bool {
+  any steps in least..6 {
+    after.mugs == before.mugs + [swung(mug, steps)] and not fits_by(before, mug, least, steps)
+  }
 }

@@ -17,6 +17,23 @@ pub table Flaw | words: Str {
 pub type Checked = playable(Level) | flawed(Flaw)
 
 pub fn check(shelf_code: Str, name: Str) -> Checked {
+  // The shelf that's played is the code's, whatever its name. It starts with no room, and its par
+  // is the fewest twists that make some.
+  claim if result is :playable(level) {
+    level.id == :handmade(shelf_code)
+      and code.read(shelf_code) == level.shelf
+      and level.shelf.find_room() is none
+      and solver.is_par(level.shelf, level.par)
+  }
+
+  // A shelf is refused only for the reason that's given.
+  claim (result == :flawed(:not_a_shelf)) == (code.read(shelf_code) is none)
+  claim if code.read(shelf_code) is some(shelf) {
+    (result == :flawed(:has_room)) == (shelf.find_room() is not none)
+      and (result == :flawed(:dead_end)) == (solver.solve(shelf) == :dead_end)
+      and (result == :flawed(:too_tangled)) == (solver.solve(shelf) == :gave_up)
+  }
+
   shelf = code.read(shelf_code) else return :flawed(:not_a_shelf)
   match solver.solve(shelf) {
     :way(twists) if twists.is_empty() => :flawed(:has_room)

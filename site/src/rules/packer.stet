@@ -17,10 +17,49 @@ pub fn outline(lengths: [Int]) -> List<Cell> {
 
 // Adds mugs until there's no room for another.
 pub fn fill(edit shelf: Shelf, edit rng: Rng) {
-  var places =
-    shelf.free_cells().flat_map(body => Direction.all.map(facing => Mug { body, facing }))
+  claim shelf.find_room() is none
+  claim shelf.cells == old shelf.cells and (old shelf.mugs).is_prefix_of(shelf.mugs)
+
+  var places = places_on(shelf)
   rng.shuffle(edit places)
-  for mug in places { _ = shelf.add(mug) }
+  for i, mug in places {
+    invariant shelf.cells == old shelf.cells and (old shelf.mugs).is_prefix_of(shelf.mugs)
+    invariant every j in 0..i { not fits(shelf, places[j]) }
+
+    _ = shelf.add(mug)
+  }
+
+  prove if shelf.find_room() returns found and found is some(room) {
+    fits(shelf, room) and is_free(old shelf, room.body) and places.has(room)
+  }
+}
+
+// Every mug that could stand on a free cell, whether or not its handle would fit.
+fn places_on(shelf: Shelf) -> List<Mug> {
+  claim every mug: Mug { not is_free(shelf, mug.body) or result.has(mug) }
+
+  free = shelf.free_cells()
+  var places = List<Mug>()
+  for i, body in free {
+    invariant every mug: Mug { not free[..i].has(mug.body) or places.has(mug) }
+
+    for facing in Direction.all { places.push(Mug { body, facing }) }
+  }
+
+  places
+}
+
+// This is `has_room_for`, but with no sum that could overflow.
+spec fn fits(shelf: Shelf, mug: Mug) -> Bool {
+  is_free(shelf, mug.body) and any cell in shelf.cells {
+    cell.column == mug.body.column + mug.facing.columns
+      and cell.row == mug.body.row + mug.facing.rows
+      and is_free(shelf, cell)
+  }
+}
+
+spec fn is_free(shelf: Shelf, cell: Cell) -> Bool {
+  shelf.cells.has(cell) and every mug in shelf.mugs { not mug.covers(cell) }
 }
 
 // Takes off the mugs around one cell, and fills the shelf again.

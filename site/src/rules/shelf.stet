@@ -28,9 +28,16 @@ pub proof fn no_cell_is_shared(shelf: Shelf, i: Int, j: Int) {
 pub fn Shelf.new(take cells: List<Cell>) -> Shelf { Shelf { cells, mugs: [] } }
 
 // A shelf with these mugs on it. The result is none if one of them doesn't fit.
-pub fn packed(take cells: List<Cell>, mugs: [Mug]) -> Shelf? {
+pub fn packed(cells: [Cell], mugs: [Mug]) -> Shelf? {
+  claim if result is some(shelf) { shelf.cells == cells and shelf.mugs == mugs }
+  claim (result is not none) == every i, a in mugs {
+    cells.has(a.body) and cells.has(a.handle()) and every j in 0..i { not mugs[j].overlaps(a) }
+  }
+
   var shelf = Shelf(cells)
-  for mug in mugs {
+  for i, mug in mugs {
+    invariant shelf.cells == cells and shelf.mugs == mugs[..i]
+
     if not shelf.add(mug) { return none }
   }
 

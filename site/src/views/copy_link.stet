@@ -19,9 +19,15 @@ pub view CopyLink(shelf_code: Str, name: Str, ...button) {
   }
 
   <button aria-label="Copy link" on.click={await copy_link()} ...>
-    if say_copied.running { <Icon name={icons.check}/>"Copied" } else { <Icon name={icons.link}/>"Copy link" }
+    if say_copied.running {
+      <Icon name={icons.check}/>"Copied"
+    } else {
+      <Icon name={icons.link}/>"Copy link"
+    }
   </button>
-  <span class="sr-only" aria-live="polite">if say_copied.running { "The link is copied." }</span>
+  <span class="sr-only" aria-live="polite">
+    if say_copied.running { "The link is copied." }
+  </span>
   if @refused is some(link) {
     <Panel title="Your link" on.close={@refused = none}>
       <label>

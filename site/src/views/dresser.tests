@@ -1,8 +1,8 @@
 // The dresser's handmade shelves.
 import test_tabs { BrowserTab, css }
 import ../helpers {
-  choose, easy_ring, fire, handmade_labels, like_18, open_game, open_link, ring, shelf_name, stars, title,
-  twist, twists,
+  choose, easy_ring, fire, handmade_labels, like_18, open_game, open_link, ring, shelf_name, stars,
+  title, twist, twists,
 }
 
 with test_tabs

@@ -59,7 +59,9 @@ pub view Toolbox() {
     <Appraisal/>
     <div class="offers">
       if workshop.checked is :playable(_) {
-        <button class="primary" on.click={workshop.play()}><Icon name={icons.play}/>"Play it"</button>
+        <button class="primary" on.click={workshop.play()}>
+          <Icon name={icons.play}/>"Play it"
+        </button>
         <CopyLink shelf_code={workshop.shelf_code} name={workshop.name}/>
       } else {
         <p class="caption">"Once it has a par, it can be played or sent."</p>
@@ -73,7 +75,10 @@ view Appraisal() {
 
   <p class="appraisal" role="status" class.playable={@is_playable}>
     <span class="last-mug">
-      <SideMug decor={glazes.decor(LevelId.handmade(workshop.shelf_code).seed())} is_glazed={@is_playable}/>
+      <SideMug
+        decor={glazes.decor(LevelId.handmade(workshop.shelf_code).seed())}
+        is_glazed={@is_playable}
+      />
     </span>
     match workshop.outcome {
       :refused(why) => <span id="refusal">"{why.words} "</span>
