@@ -30,9 +30,7 @@ pub fn Shelf.new(take cells: List<Cell>) -> Shelf { Shelf { cells, mugs: [] } }
 // A shelf with these mugs on it. The result is none if one of them doesn't fit.
 pub fn packed(cells: [Cell], mugs: [Mug]) -> Shelf? {
   claim if result is some(shelf) { shelf.cells == cells and shelf.mugs == mugs }
-  claim (result is not none) == every i, a in mugs {
-    cells.has(a.body) and cells.has(a.handle()) and every j in 0..i { not mugs[j].overlaps(a) }
-  }
+  claim (result is not none) == all_fit(cells, mugs)
 
   var shelf = Shelf(cells)
   for i, mug in mugs {
@@ -42,6 +40,14 @@ pub fn packed(cells: [Cell], mugs: [Mug]) -> Shelf? {
   }
 
   shelf
+}
+
+pub spec fn all_fit(cells: [Cell], mugs: [Mug]) -> Bool {
+  every i, mug in mugs {
+    cells.has(mug.body)
+      and cells.has(mug.handle())
+      and every j in 0..i { not mugs[j].overlaps(mug) }
+  }
 }
 
 pub fn Shelf.holds(self, mug: Mug) -> Bool { @cells.has(mug.body) and @cells.has(mug.handle()) }
