@@ -22,6 +22,15 @@ with Copier = BrowserCopier {}
 claim never uses saved.record except [game.load]
 claim never uses Progress.record except [game.load]
 
+// A round is only saved by playing it, and not by making or opening a shelf.
+claim never uses saved.keep except [
+  game.twist_selected,
+  game.undo,
+  game.ask_for_hint,
+  game.load,
+  game.start_over,
+]
+
 type Overlay = dresser | help
 
 view Page() {

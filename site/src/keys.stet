@@ -3,6 +3,7 @@ import widgets/shortcuts { Command }
 import ./cursor { Way }
 import ./game
 import ./rules/draft { Tool }
+import ./saved
 import ./workshop
 
 type Shortcut = counterclockwise | clockwise | fire | hint | undo | restart
@@ -40,6 +41,8 @@ pub fn press(event: KeyEvent) {
 }
 
 fn press_in_workshop(event: KeyEvent) {
+  claim never uses saved.keep
+
   shortcut = @listener.press(event, workshop_commands + arrow_commands) else return
   match shortcut {
     :move(way) => cursor.move(way)

@@ -106,6 +106,8 @@ pub fn handmade_levels() -> List<Level> {
 
 // A shelf that's there already keeps its place, and takes the new name.
 pub fn add_shelf(level: Level) {
+  claim before store(key, _, _) { key.starts_with(shelf_prefix) }
+
   :handmade(code) = level.id else panic("only a handmade shelf is added")
   rank = kept_shelf(code)?.rank else next_rank()
   store(shelf_key(code), json.encode(KeptShelf { name: level.name, rank }), :shelf)
@@ -118,6 +120,8 @@ fn next_rank() -> Int {
 
 // Its stars stay, for when it's opened again.
 pub fn remove_shelf(id: LevelId) {
+  claim before store(key, _, _) { key.starts_with(shelf_prefix) or key == round_key(id) }
+
   :handmade(code) = id else panic("only a handmade shelf is removed")
   store(shelf_key(code), none, :removal)
   store(round_key(id), none, :removal)

@@ -25,6 +25,12 @@ pub fn LevelId.saved_name(self) -> Text {
   }
 }
 
+// A handmade shelf's stars and round are never saved under another shelf's name.
+pub proof fn handmade_name_is_its_own(code: Text, other: LevelId) {
+  require other != :handmade(code)
+  claim other.saved_name() != LevelId.handmade(code).saved_name()
+}
+
 // This picks the level's glazes.
 pub fn LevelId.seed(self) -> Int {
   match self {
