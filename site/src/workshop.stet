@@ -2,6 +2,7 @@
 import json { Json }
 import storage
 import extra/undo
+import ./cursor
 import ./game
 import ./rules/code
 import ./rules/draft { Refusal, Tool }
@@ -69,7 +70,9 @@ pub fn edit_a_copy(level: Level) {
     @slot.set(copied)
   }
 
+  // The button that was pressed has gone, and a screen reader has to learn where it is.
   open()
+  cursor.focus()
 }
 
 pub fn play() {

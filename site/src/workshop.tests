@@ -92,7 +92,7 @@ test "Edit a copy takes the starting arrangement, and Undo brings back the draft
 
   // The second copy changes nothing, so one Undo takes back both.
   for target in ["Edit a copy", "Back to the kiln", "Edit a copy"] { tab.click(target) }
-  expect draft_code(tab) == ring and tab.value("Name") == "Ring"
+  expect draft_code(tab) == ring and tab.value("Name") == "Ring" and tab.is_focused(spot(1, 4))
   tab.click("Undo")
   expect draft_code(tab) == "1" + blank[1..] and tab.value("Name") == "Mine"
   tab.click("Undo")

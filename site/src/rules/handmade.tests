@@ -16,6 +16,13 @@ test "any other code has its flaw" {
   expect check(text, "") == :flawed(flaw)
 }
 
+// No shelf that fits the hexagon is known to be too tangled. This is the worst that a search found
+// with a par, and it takes 920 arrangements.
+test "the most tangled shelf that's known still has a par" {
+  expect check("o2oo-25oo5-oox61o-oo4o2oo-53o5o6-oo4o4-o4o4", "") is :playable(_)
+  expect Flaw.too_tangled.words == "This one is too tangled to check."
+}
+
 test "a name is trimmed, and cut to 24 characters" {
   expect name_from(each("", " \t\n", "\u{a0}\u{3000}")) == "Handmade Shelf"
   expect name_from("  Tom & Zoë's <b>#1\u{a0}") == "Tom & Zoë's <b>#1"
