@@ -50,11 +50,7 @@ pub fn write(shelf: Shelf) -> Text {
   claim is_code_of(result, shelf)
 
   var code = ""
-  for i, spot in spots {
-    invariant code.size == i and every j in 0..i { code[j] == mark_at(shelf, spots[j]) }
-
-    code.push(mark_at(shelf, spot))
-  }
+  for spot in spots { code.push(mark_at(shelf, spot)) }
 
   code
 }

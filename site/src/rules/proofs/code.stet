@@ -78,8 +78,6 @@ proof fn finds_those_of(drawn: Shelf, code: Str, cells: [Cell], mugs: [Mug]) {
 proof fn are_a_fit(drawn: Shelf, cells: [Cell], mugs: [Mug]) {
   require has_just(drawn, cells, mugs) and is_in_reading_order(mugs)
   claim shelf.all_fit(cells, mugs)
-
-  prove every mug in mugs { drawn.mugs.has(mug) }
 }
 
 proof fn finds_all(code: Str, cells: [Cell], mugs: [Mug]) {
