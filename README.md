@@ -73,7 +73,7 @@ Where the brief is silent, these were decided:
 
 ## What's proved
 
-These are about site/src/rules. They hold for every shelf and twist, provided that the call returns. A twist of a mug that's on the shelf is proved to end, and not to panic unless a cell's number overflows. That isn't proved of the rest.
+These are about site/src/rules, except where they say what's stored. They hold for every shelf and twist, provided that the call returns. A twist of a mug that's on the shelf is proved to end, and not to panic unless a cell's number overflows. That isn't proved of the rest.
 
 Twists:
 
@@ -98,19 +98,29 @@ Hints and par:
 - A way that the solver finds does make room, and no shorter way does. If it reports a dead end, there's no way at all. It may give up instead, and when it does so is only tested.
 - Every date's shelf has a par of at least four, which is the fewest twists that make room. That the packer finds a shelf at all is only tested.
 
-The compiler also checks that stars are only recorded by the step that adds the last mug, and it's proved that a hint gives the solver a limit of at least 5,000.
+The workshop and handmade shelves:
+
+- The first rule above holds for every shelf that can exist, so no edit, link or stored data can break it.
+- A new mug's handle takes the first free neighbor clockwise from the right, and a turned one takes the next. Each is refused only if there's none. Just a cell with nothing in it can be cut or mended, and no tool changes any other mug or cell. Which reason a refusal gives is only tested.
+- "Pack the rest" leaves no room, and moves no mug. It's refused only if there was no room before.
+- The code of any shelf that's cut from the hexagon reads back as just those cells and mugs, with the mugs in reading order. No other text reads as that shelf. That its characters are the ones given above, and its trip through the address, are only tested.
+- A shelf that can be played is the one that its code gives, whatever its name. It starts with no room, and its par is the fewest twists that make some. Any other is refused for the reason that's given.
+- A handmade shelf's stars and round are saved under a name that no other shelf has. Adding one to the dresser stores nothing outside the handmade list, and removing one touches only that list and its own round.
+
+The compiler also checks that stars are only recorded by the step that adds the last mug, that a round is only saved by a twist, Undo, a hint, firing or Restart, and that no key of the workshop's does one of those. It's proved that a hint gives the solver a limit of at least 5,000.
 
 ## What's only tested
 
 No other proof covers what the page passes to the rules, or what it does with their answers.
 
 - All that the page draws and says, and its mouse, touch and keys. Each kind of jam has its words and its mark read back. One test twists every mug of the eighteen shelves both ways, and compares the page with the rules, including each jam's mark, words, crossing and what a screen reader is told. Another plays them all by their hints. The labels and the live message are read back, but no real screen reader has been tried.
-- That nothing needs a scroll or covers anything else, before and after firing, at sixteen sizes. The smallest are 568 by 320 sideways and 320 by 640 upright.
+- That nothing needs a scroll or covers anything else, before and after firing, at sixteen sizes. The workshop is tried at those too, and a handmade shelf with a wide name at fourteen. The smallest are 568 by 320 sideways and 320 by 640 upright.
 - That each change to a round is stored, that the right one is resumed, and which shelf a visit opens. Two tabs that play at random are compared with a plain model.
+- The workshop's Clear, Undo and kept draft, names, following and copying a link, and the dresser's handmade list, including two tabs, spoiled data and a browser that won't store or copy.
 - That a tap only picks a mug, that a drag twists the way that it went, that no message moves the shelf, and that leaving the window changes nothing.
 - That the page records a hint when it shows one, and saves the right stars under the right name. The claims about its vars, in game.stet, are checked after each event of a test, and not in a release.
 - That a hint never gives up on a numbered shelf. Every position of sixteen shelves is tried. Shelves 16 and 17 have tens of millions, so they get random play.
-- That the solver gets through 4,096 arrangements, and gives up on 8,192. Its limit is 5,000. No shelf in the game is known to need more than about 200, so the words for giving up are tested apart from the page.
+- That the solver gets through 4,096 arrangements, and gives up on 8,192. Its limit is 5,000. No numbered shelf is known to need more than about 200, and a search of handmade ones found none that starts out needing 1,000. So the words for giving up, and for a shelf that's too tangled, are tested apart from the page.
 - That each of the eighteen shelves starts with no room, and has the par that the solver finds.
 - That the daily shelves haven't changed: all of 2027's, one in 2028, and one as the page draws it in two time zones.
 
@@ -123,9 +133,10 @@ The sound's switch is tested against a fake speaker. The real one is run in a te
 | In site/src | What it has |
 |-|-|
 | rules/ | The game, with no vars or views. Start with mug.stet, shelf.stet and chain.stet |
-| rules/proofs/ | The lemmas behind the claims of chain.stet and solver.stet |
+| rules/proofs/ | The lemmas behind the claims of chain.stet, solver.stet and code.stet |
 | game.stet, drag.stet, keys.stet, firing.stet, saved.stet, days.stet | The page's state, and what changes it |
+| workshop.stet, cursor.stet, links.stet | The same for the workshop and links, whose rules are in draft.stet, code.stet and handmade.stet |
 | geometry.stet, glazes.stet, sound.stet, speaker.stet | Places, colors and sounds |
 | views/ | The markup, with each file's styles beside it |
 
-The page uses Stet's look, icons, dialog, shortcuts and toasts. A jam's message isn't a toast, because it has to stay for as long as its mark does. The page leaves out tooltips, because its few buttons without words have familiar icons, and undo, whose steps can't be saved. Rounds are kept in `Storage` under a key for each shelf, since one slot would let a spoiled round or another tab's save take the others with it.
+The page uses Stet's look, icons, dialog, shortcuts and toasts, and the workshop uses its undo. A jam's message isn't a toast, because it has to stay for as long as its mark does, and nor is "Copied", which would cover the buttons beside it. The page leaves out tooltips, because its few buttons without words have familiar icons, list_keys, which knows only one row or column, and tabs, since the workshop's tools share one panel. A round doesn't use undo, whose steps can't be saved. Rounds and handmade shelves are kept in `Storage` under a key for each shelf, since one slot would let a spoiled one or another tab's save take the others with it.
