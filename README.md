@@ -53,6 +53,18 @@ A link is the page's address with `?shelf=CODE&name=NAME`. The code gives the he
 - Remove drops a shelf and its round, and keeps its stars for when it's opened again. Removing the open one opens the first unfired shelf. Another tab that has it open can play on, which keeps that round but doesn't put the shelf back in the dresser.
 - Two tabs keep each other's additions. A stored shelf that can't be read, or has no par, is dropped alone. If the browser won't store a shelf, the page says so, and holds it until the page is closed.
 
+## Passing on a fired shelf
+
+**Open question for the owner:** shelves 13 and 15 don't fit in the hexagon, so no draft or ordinary link can hold them. Cropping one would send a different puzzle, so for now those two offer neither button, and say why once they're fired. Should links and the workshop grow to hold them?
+
+Any other numbered or daily shelf offers "Copy link" and "Edit a copy" in place of its note, from when the last mug is added until that round is left or played again. A visit to the workshop doesn't leave the round.
+
+- Both give the starting arrangement, without the last mug. It's the same way up, and the rest of the hexagon is cut away.
+- The average of its cells' centers is as near the hexagon's middle as it can be. Of places that are equally near, it takes the highest, and then the leftmost.
+- It takes the shelf's name. A daily shelf's has that shelf's date too, as in "Daily Firing 2027-01-09".
+- The link is an ordinary handmade one, so it outlasts the day, and opens a handmade shelf with its own stars and round. Its mugs are numbered in reading order, which a daily shelf's aren't.
+- Neither button changes any stars or round, or adds to the dresser.
+
 ## The rules
 
 The brief gives these:
