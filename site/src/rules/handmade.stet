@@ -1,5 +1,6 @@
 // A shelf that a player has packed. It's known by its code, and can be played only if it has a par.
 import unicode
+import ./centering
 import ./code
 import ./levels { Level }
 import ./solver
@@ -46,6 +47,19 @@ pub fn check(shelf_code: Str, name: Str) -> Checked {
     })
     :dead_end => :flawed(:dead_end)
     :gave_up => :flawed(:too_tangled)
+  }
+}
+
+// A shelf as a link or the workshop takes it.
+pub data ShelfCopy { code: Text, name: Text }
+
+// The level's starting arrangement and its name. It's none if the hexagon can't hold the shelf.
+pub fn copy_of(level: Level) -> ShelfCopy? {
+  // A handmade shelf stays where its maker put it, since another code would be another shelf.
+  if level.id is :handmade(own) { return ShelfCopy { code: own, name: level.name } }
+  ShelfCopy {
+    code: code.write(try centering.centered(level.shelf)),
+    name: if level.id is :daily(date) { "{level.name} {date}" } else { level.name },
   }
 }
 

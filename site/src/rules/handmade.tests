@@ -1,3 +1,6 @@
+import time { Date }
+import ./daily
+
 const ring = "xxxx-xo43x-x1ooox-x2oxo5x-xo1o3x-xo4ox-xxxx"
 
 test "a shelf with a par can be played" {
@@ -35,4 +38,38 @@ test "a name is trimmed, and cut to 24 characters" {
 // Otherwise a name would change on its way through a link or the dresser.
 test "a name that's been tidied stays as it is" (typed: Text) {
   expect name_from(name_from(typed)) == name_from(typed)
+}
+
+// The copy's link opens under its whole name, with as many cells and mugs, and the same par.
+fn expect_copy_plays(original: Level, name: Str) {
+  copied = copy_of(original) else panic("it fits")
+  :playable(opened) = check(copied.code, copied.name) else panic("it has a par")
+  expect opened.name == name and opened.par == original.par
+  expect opened.shelf.cells.size == original.shelf.cells.size
+  expect opened.shelf.mugs.size == original.shelf.mugs.size
+}
+
+test "every numbered shelf has a copy that plays, but for the two that the hexagon can't hold" {
+  number = each(1..=18)
+  original = levels.all[number - 1]
+  if number is 13 | 15 {
+    expect copy_of(original) is none
+  } else {
+    expect_copy_plays(original, original.name)
+  }
+}
+
+test "every daily shelf of 2027 has a copy that plays, and is named for its date" {
+  set_time_limit(120s)
+  new_year = Date.of(2027, 1, 1) else panic("that's a date")
+  for day in 0..365 {
+    date = new_year.plus_days(day) else panic("that's a date")
+    expect_copy_plays(daily.level(date), "Daily Firing {date}")
+  }
+}
+
+test "a handmade shelf's copy has its own code, even if that's off center" {
+  cornered = "o1ox-6oo4x-xo4oxx-xxxxxxx-xxxxxx-xxxxx-xxxx"
+  :playable(level) = check(cornered, "Corner") else panic("it has a par")
+  expect copy_of(level) == ShelfCopy { code: cornered, name: "Corner" }
 }
