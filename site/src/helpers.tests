@@ -22,6 +22,14 @@ pub fn open_link(tab: BrowserTab, code: Str, name: Str) {
   tab.visit("/?shelf={code}&name={name.percent_encode()}")
 }
 
+// Presses "Copy link", and gives what's copied, without its site.
+pub fn copy_link(tab: BrowserTab) -> Text {
+  tab.click("Copy link")
+  link = tab.copied() else "nothing"
+  (_, some(address)) = link.cut_text("://") else panic("a link has to name its site")
+  address.trim_prefix(address.cut('/').0)
+}
+
 // This uses the focus, because a pointer on the shelf needs a real browser too.
 pub fn pick(tab: BrowserTab, mug: Int) { tab.focus(css("#mug-{mug}")) }
 
@@ -54,6 +62,10 @@ pub fn follow_hint(tab: BrowserTab) {
   expect heard(tab).ends_with("The ringed mug is {ringed.replace("-", " ")}.")
   is_back = message(tab).contains("counterclockwise")
   tab.click(if is_back { "Twist counterclockwise" } else { "Twist clockwise" })
+}
+
+pub fn make_room_by_hints(tab: BrowserTab) {
+  while not tab.is_visible("Add it and fire") { follow_hint(tab) }
 }
 
 // Adds the last mug, and waits for the kiln to cool.

@@ -1,7 +1,7 @@
 import test_tabs { css, open_tab, role, wait }
 import ./helpers {
-  all_drawn, choose, crossing, fire, handmade_labels, like_18, marked, message, open_game,
-  open_link, par, ring, shelf_name, stars, title, twist, twists,
+  all_drawn, choose, copy_link, crossing, fire, handmade_labels, like_18, make_room_by_hints,
+  marked, message, open_game, open_link, par, ring, shelf_name, stars, title, twist, twists,
 }
 
 with test_tabs
@@ -99,18 +99,16 @@ test "a copied link gives another browser the same start and name, before and af
   start = all_drawn(tab)
   for mug in [1, 5, 1] { twist(tab, mug, "counterclockwise") }
   if each(false, true) { fire(tab) }
-  tab.click("Copy link")
+  address = copy_link(tab)
   expect tab.has_text("Copy link", "Copied") and tab.count(role(:dialog)) == 0
   wait(3s)
   expect not tab.has_text("Copy link", "Copied")
 
-  link = tab.copied() else "nothing"
-  (_, some(address)) = link.cut_text("://") else panic("a link has to name its site")
-  friend = open_tab(address.trim_prefix(address.cut('/').0), browser: "friend")
+  friend = open_tab(address, browser: "friend")
   expect shelf_name(friend) == name and all_drawn(friend) == start and twists(friend) == "0"
 }
 
-test "only a handmade shelf offers its link or a copy" {
+test "before firing, only a handmade shelf offers its link or a copy" {
   tab = open_game()
   open_link(tab, ring, "Ring")
   expect tab.is_visible("Copy link") and tab.is_visible("Edit a copy")
@@ -132,4 +130,17 @@ test "the link is shown if the browser won't copy it" with Copier = RefusingCopi
   expect tab.value(css("#link")).ends_with("/?shelf={ring}&name=Ring") and tab.copied() is none
   tab.click("Close")
   expect tab.count(css("#link")) == 0 and not tab.has_text("Copy link", "Copied")
+}
+
+test "a fired shelf's link is shown too, and stays as the kiln cools"
+    with Copier = RefusingCopier {} {
+  tab = open_game()
+  tab.set_frame_rate(4)
+  choose(tab, "18.")
+  make_room_by_hints(tab)
+  tab.click("Add it and fire")
+  tab.click("Copy link")
+  wait(6s)
+  expect tab.value(css("#link")).ends_with("/?shelf={like_18}&name=Master%20Potter")
+  expect tab.is_focused(css("#link")) and tab.copied() is none
 }

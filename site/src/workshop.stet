@@ -6,9 +6,8 @@ import ./cursor
 import ./game
 import ./rules/code
 import ./rules/draft { Refusal, Tool }
-import ./rules/handmade
+import ./rules/handmade { ShelfCopy }
 import ./rules/hex { Cell }
-import ./rules/levels { Level }
 import ./sound
 
 // The shelf is kept as its code, so nothing that's stored can put a mug where the rules wouldn't.
@@ -63,8 +62,8 @@ pub fn clear() {
   change_to(code.write(next), :changed_shelf)
 }
 
-pub fn edit_a_copy(level: Level) {
-  copied = KeptDraft { code: code.write(level.shelf), name: level.name }
+pub fn edit_a_copy(offered: ShelfCopy) {
+  copied = KeptDraft { code: offered.code, name: offered.name }
   if copied != @slot.value {
     @history.record(Earlier { code: @shelf_code, name: @name })
     @slot.set(copied)

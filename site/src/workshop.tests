@@ -197,6 +197,12 @@ test "How to play explains the workshop and its keys" {
   }
 }
 
+test "How to play says that a fired shelf can be passed on" {
+  tab = open_game()
+  tab.click("How to play")
+  expect tab.has_text(css("#workshop-help"), "Once you've fired a numbered or daily shelf")
+}
+
 test "pressing things at random in the workshop breaks nothing" {
   set_time_limit(120s)
   tab = open_game()

@@ -1,6 +1,7 @@
 // The potter's bench beside the kiln, with the score, what to do next and the controls.
 import icons { Icon }
 import ../game
+import ../rules/handmade
 import ../workshop
 import ./advice { advice }
 import ./copy_link { CopyLink }
@@ -11,17 +12,14 @@ import ./verdict { Verdict }
 const short_name = 14
 
 pub view Bench(on.browse) {
-  <section class="bench" class.handmade={game.level.id is :handmade(_)} aria-label="Bench">
+  live is_handmade = game.level.id is :handmade(_)
+
+  <section class="bench" class.handmade={@is_handmade} aria-label="Bench">
     <hgroup>
       <p class="kicker">{game.level.id.title()}</p>
       <h2 class.long={game.level.name.char_count() > short_name}>{game.level.name}</h2>
-      if game.level.id is :handmade(code) {
-        <div class="sharing">
-          <CopyLink class="small" shelf_code={code} name={game.level.name}/>
-          <button class="small" on.click={workshop.edit_a_copy(game.level)}>
-            <Icon name={icons.pencil}/>"Edit a copy"
-          </button>
-        </div>
+      if @is_handmade or game.round.is_loaded {
+        <Sharing/>
       } else {
         <p class="note">{game.level.note}</p>
       }
@@ -41,6 +39,19 @@ pub view Bench(on.browse) {
       <Controls/>
     }
   </section>
+}
+
+view Sharing() {
+  if handmade.copy_of(game.level) is some(offered) {
+    <div class="sharing">
+      <CopyLink class="small" shelf_code={offered.code} name={offered.name}/>
+      <button class="small" on.click={workshop.edit_a_copy(offered)}>
+        <Icon name={icons.pencil}/>"Edit a copy"
+      </button>
+    </div>
+  } else {
+    <p class="note">"This shelf doesn't fit in the workshop's hexagon, so it can't be copied."</p>
+  }
 }
 
 view LastMug() {

@@ -1,7 +1,7 @@
 // The bench and the shelf have to share one screen.
 import test_tabs { BoundingBox, BrowserTab, css, wait }
 import ../helpers {
-  choose, follow_hint, like_18, marked, open_game, open_link, refusal, shelf_name, twist, work_on,
+  choose, like_18, make_room_by_hints, marked, open_game, open_link, refusal, shelf_name, twist, work_on,
 }
 
 with test_tabs
@@ -42,7 +42,7 @@ fn expect_round_fits(tab: BrowserTab, jamming: Int, sizes: [(Int, Int)]) {
         expect marked(tab).size == 1
       }
       :hint => tab.click("Hint")
-      :make_room => while not tab.is_visible("Add it and fire") { follow_hint(tab) }
+      :make_room => make_room_by_hints(tab)
       :light => tab.click("Add it and fire")
       :cool => wait(6s)
     }

@@ -1,4 +1,4 @@
-// The button that copies a handmade shelf's link, or shows it if the browser won't copy.
+// The button that copies a shelf's link, or shows it if the browser won't copy.
 import icons { Icon }
 import ../links { Copier }
 import ./panel { Panel }

@@ -67,7 +67,8 @@ view WorkshopHelp() {
       <h3>"Sending a shelf"</h3>
       <p>
         "A shelf has a par once it has no room, but twists can make some. Then you can play it, "
-        "or copy its link for a friend. Each one that you open is kept in your dresser, under Handmade."
+        "or copy its link for a friend. Each one that you open is kept in your dresser, under Handmade. "
+        "Once you've fired a numbered or daily shelf that fits in the hexagon, you can copy its link or edit a copy too."
       </p>
     </div>
     <div class="wide-only">
