@@ -17,13 +17,15 @@
 }
 
 h2 { margin-block: 0.1rem 0.4rem; font: 700 2rem / 1.1 var(--font-heading) }
-.note { min-height: 3lh; font-size: 1rem }
+
+/* A fired shelf's buttons are as high as the note that they replace, so that the score stays put. */
+.note, .bench:not(.handmade) .sharing { min-height: 3lh; font-size: 1rem }
 
 /* A handmade name has room for 24 of the widest letters. Anything wider still ends in an ellipsis. */
 .handmade h2 { display: -webkit-box; overflow: hidden; overflow-wrap: anywhere; -webkit-box-orient: vertical; -webkit-line-clamp: 3 }
 .handmade h2.long { font-size: 1.35rem }
 
-.sharing { display: flex; gap: 0.5rem }
+.sharing { display: flex; align-items: center; gap: 0.5rem }
 .sharing > :global(button) { flex: 1 }
 
 .tally { display: flex; margin: 0; text-align: center }
@@ -82,7 +84,7 @@ dd { margin: 0; font: 700 2.2rem / 1.1 var(--font-heading); font-variant-numeric
 
   hgroup { grid-area: 1 / 1 }
   h2 { margin-block: 0 0.3rem; font-size: 1.4rem }
-  .note { min-height: 2lh; font-size: 0.875rem; line-height: 1.3 }
+  .note, .bench:not(.handmade) .sharing { min-height: 2lh; font-size: 0.875rem; line-height: 1.3 }
   .tally { position: absolute; top: 0.75rem; right: 0.4rem }
   .tally div { flex: none; padding-inline: 0.6rem }
   dd { font-size: 1.4rem }

@@ -1,7 +1,8 @@
 // The bench and the shelf have to share one screen.
 import test_tabs { BoundingBox, BrowserTab, css, wait }
 import ../helpers {
-  choose, like_18, make_room_by_hints, marked, open_game, open_link, refusal, shelf_name, twist, work_on,
+  choose, like_18, make_room_by_hints, marked, open_game, open_link, refusal, shelf_name, twist,
+  work_on,
 }
 
 with test_tabs
@@ -80,6 +81,32 @@ test "nothing needs a scroll on any screen, from a small phone to a desktop" {
   tab = open_game()
   choose(tab, "4.")
   expect_round_fits(tab, 4, every_size())
+}
+
+// Shelf 13 has a sentence in place of the two buttons, and a daily shelf has the widest title.
+test "a fired shelf's buttons fit, and move neither the shelf nor the score" {
+  set_time_limit(240s)
+  (label, buttons) = each(("18.", 2), ("13.", 0), ("Today", 2))
+  tab = open_game()
+  tab.set_frame_rate(4)
+  choose(tab, label)
+  make_room_by_hints(tab)
+  var starts = List<List<BoundingBox>>()
+  for step in [Step.look, :light, :cool] {
+    if step == :light { tab.click("Add it and fire") }
+    if step == :cool { wait(6s) }
+    expect tab.count(css(".sharing > button")) == if step == :look { 0 } else { buttons }
+    for i, (width, height) in [(320, 640), (568, 320), (1280, 800)] {
+      tab.resize(width, height)
+      boxes = tab.bounding_boxes(css("#shelf, #twists, #par"))
+      if step == :look {
+        starts.push(boxes)
+      } else {
+        expect boxes == starts[i]
+        expect_laid_out(tab, width, height, "#shelf", "#twists, #par, #verdict, .outcome, .note")
+      }
+    }
+  }
 }
 
 // These are the widest name that's set small, and the widest that isn't.
