@@ -4,7 +4,7 @@ h3 { margin: 0.9rem 0 0.4rem; font: 700 1.15rem var(--font-heading) }
 .dresser {
   display: grid;
   grid-template-columns: repeat(6, minmax(0, 1fr));
-  overflow: hidden;
+  overflow: clip;
   border: 8px solid #7c4f2c;
   border-radius: 10px;
   background: #33231b;
@@ -29,14 +29,14 @@ h3 { margin: 0.9rem 0 0.4rem; font: 700 1.15rem var(--font-heading) }
   font-weight: 700;
 }
 
+.tag, .bare-plank { border-top: 5px solid #a9743f; background: #7c4f2c }
+
 .tag {
   display: grid;
   align-content: center;
   gap: 0.15rem;
   height: 100%;
   padding: 0.35rem 0.2rem;
-  border-top: 5px solid #a9743f;
-  background: #7c4f2c;
   color: #fff6e6;
   font-size: 0.8rem;
   line-height: 1.15;
@@ -64,6 +64,9 @@ h3 { margin: 0.9rem 0 0.4rem; font: 700 1.15rem var(--font-heading) }
 }
 
 .remove:hover { background: #8d140b }
+
+/* This runs on from the last tag and its Remove button, and the dresser's side cuts it off. */
+.bare-plank { position: absolute; grid-row: 2 / 3; inset: 0 -500% -2rem 100%; border-bottom: 2rem solid #633d20; pointer-events: none }
 
 @media (max-width: 46rem) {
   .dresser { grid-template-columns: repeat(3, minmax(0, 1fr)) }

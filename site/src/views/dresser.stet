@@ -51,9 +51,14 @@ view Handmade(on.choose: Level) {
       <p class="muted">"A shelf that you play from the workshop, or from a link, is kept here."</p>
     } else {
       <div class="dresser">
-        for level in @shelves key level.id.saved_name() {
+        for i, level in @shelves key level.id.saved_name() {
           <div class="cubby">
-            <Nook id={level.id} label={level.name} on.choose={on.choose(level)}/>
+            <Nook
+              id={level.id}
+              label={level.name}
+              ends_plank={i == @shelves.size - 1}
+              on.choose={on.choose(level)}
+            />
             <button
               class="remove plain"
               aria-label="Remove {level.name}"
@@ -74,7 +79,7 @@ table day_label(ago: Int) -> Text {
   else => "{ago} days ago"
 }
 
-view Nook(id: LevelId, label: Str, on.choose) {
+view Nook(id: LevelId, label: Str, ends_plank: Bool = false, on.choose) {
   var twists = saved.twists_kept(id)
 
   live stars = saved.progress.stars_on(id)
@@ -93,5 +98,6 @@ view Nook(id: LevelId, label: Str, on.choose) {
     </span>
     if @kept is some(kept) { <span class="kept">{kept}</span> }
     <span class="tag">{label}<StarRow earned={@stars}/></span>
+    if ends_plank { <span class="bare-plank"></span> }
   </button>
 }

@@ -4,6 +4,7 @@ import ../helpers {
   choose, easy_ring, fire, handmade_labels, like_18, open_game, open_link, ring, shelf_name, stars,
   title, twist, twists,
 }
+import ../rules/handmade
 
 with test_tabs
 
@@ -129,3 +130,29 @@ test "a shelf that the browser won't store is warned of, and lasts for the visit
   remove(tab, "Ring")
   expect handmade_labels(tab) == []
 }
+
+test "the handmade plank runs on from the last mug to the dresser's side" {
+  set_time_limit(120s)
+  tab = open_game()
+  codes = levels.all[..7].filter_map(level => handmade.copy_of(level)?.code)
+  for i, code in codes[..each(1, 6, 7)] {
+    tab.store(:local, "handmade/{code}", "\{\"name\":\"{"W".repeat(24 - i)}\",\"rank\":{i}}")
+  }
+
+  tab.click("Shelves")
+  for width in [1280, 320] {
+    tab.resize(width, 800)
+    plank = tab.bounding_box(css(".bare-plank"))
+    tag = tab.bounding_box(css(".cubby:last-child .tag"))
+    button = tab.bounding_box(css(".cubby:last-child .remove"))
+    frame = tab.bounding_box(css("#handmade .dresser"))
+    expect is_level(plank.x, tag.x + tag.width) and is_level(plank.y, tag.y)
+    expect is_level(plank.y + plank.height, button.y + button.height)
+
+    // The frame's side is 8 pixels thick.
+    expect plank.x + plank.width > frame.x + frame.width - 8.5
+    expect not tab.overflows_horizontally(css("dialog"))
+  }
+}
+
+fn is_level(a: F64, b: F64) -> Bool { (a - b).abs() < 0.5 }
