@@ -8,6 +8,7 @@ import ./rules/code
 import ./rules/draft { Refusal, Tool }
 import ./rules/handmade { ShelfCopy }
 import ./rules/hex { Cell }
+import ./saved
 import ./sound
 
 // The shelf is kept as its code, so nothing that's stored can put a mug where the rules wouldn't.
@@ -63,6 +64,11 @@ pub fn clear() {
 }
 
 pub fn edit_a_copy(offered: ShelfCopy) {
+  // Copying a shelf leaves the stars and the rounds alone.
+  claim never uses saved.keep
+  claim never uses saved.record
+  claim never uses game.play
+
   copied = KeptDraft { code: offered.code, name: offered.name }
   if copied != @slot.value {
     @history.record(Earlier { code: @shelf_code, name: @name })

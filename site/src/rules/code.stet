@@ -93,12 +93,12 @@ spec fn is_code_of(code: Str, shelf: Shelf) -> Bool {
   code.size == spots.size and every i, spot in spots { code[i] == mark_at(shelf, spot) }
 }
 
-spec fn is_cut_from_hexagon(shelf: Shelf) -> Bool {
+pub spec fn is_cut_from_hexagon(shelf: Shelf) -> Bool {
   every cell in shelf.cells { hexagon.has(cell) }
 }
 
 // The shelf has just these cells and these mugs, in any order.
-spec fn has_just(shelf: Shelf, cells: [Cell], mugs: [Mug]) -> Bool {
+pub spec fn has_just(shelf: Shelf, cells: [Cell], mugs: [Mug]) -> Bool {
   (every cell: Cell { shelf.cells.has(cell) == cells.has(cell) })
     and every mug: Mug { shelf.mugs.has(mug) == mugs.has(mug) }
 }

@@ -55,6 +55,16 @@ pub data ShelfCopy { code: Text, name: Text }
 
 // The level's starting arrangement and its name. It's none if the hexagon can't hold the shelf.
 pub fn copy_of(level: Level) -> ShelfCopy? {
+  // A friend gets just the cells and mugs of the centered shelf.
+  claim if level.id is not :handmade(_) {
+    match centering.centered(level.shelf) {
+      none => result is none
+      some(placed) => result is some(copied)
+        and code.read(copied.code) is some(opened)
+        and code.has_just(placed, opened.cells, opened.mugs)
+    }
+  }
+
   // A handmade shelf stays where its maker put it, since another code would be another shelf.
   if level.id is :handmade(own) { return ShelfCopy { code: own, name: level.name } }
   ShelfCopy {

@@ -14,6 +14,9 @@ pub view CopyLink(shelf_code: Str, name: Str, ...button) {
   }
 
   fn copy_link() {
+    // This stores nothing, so it can't change any stars or round.
+    claim never uses Storage
+
     link = links.link_to(shelf_code, name)
     if await Copier.write(link) is :copied { say_copied() } else { @refused = link }
   }
