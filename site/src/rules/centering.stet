@@ -43,6 +43,7 @@ fn best_shift(cells: [Cell]) -> Shift? {
   first = cells.first() else return Shift { columns: 0, rows: 0 }
   var places = List<Shift>()
   for i, spot in hexagon {
+    // `places` has just those that fit, of the ones that have been tried.
     invariant every shift in places { fits(cells, shift) }
     invariant every shift: Shift {
       every j in 0..i {
