@@ -2,7 +2,7 @@
 
 A puzzle for the browser. A potter has one mug left over, and a kiln shelf that looks full. Twist the mugs, whose handles turn and shove their neighbors, until two free cells are side by side. Then add the last mug, and watch the shelf fire into bright glazes.
 
-There are eighteen shelves, a new one each day, and a workshop in which to pack your own and send it to a friend. It's written in Stet, whose pages are experimental, and it has only been tried in Chromium.
+There are eighteen shelves, a new one each day, and a workshop in which to pack your own and send it to a friend. A shelf that you've fired can be passed on too. It's written in Stet, whose pages are experimental, and it has only been tried in Chromium.
 
     stet run --watch    # serves it at http://127.0.0.1:8080, and needs Node 22.15 or later
     stet test           # runs the tests, some of them in Chromium
@@ -119,16 +119,22 @@ The workshop and handmade shelves:
 - A shelf that can be played is the one that its code gives, whatever its name. It starts with no room, and its par is the fewest twists that make some. Any other is refused for the reason that's given.
 - A handmade shelf's stars and round are saved under a name that no other shelf has. Adding one to the dresser stores nothing outside the handmade list, and removing one touches only that list and its own round.
 
-The compiler also checks that stars are only recorded by the step that adds the last mug, that a round is only saved by a twist, Undo, a hint, firing or Restart, and that no key of the workshop's does one of those. It's proved that a hint gives the solver a limit of at least 5,000.
+A copy of a numbered or daily shelf:
+
+- Its code reads back as just the starting cells and mugs, all moved by the same amount, with none turned. There's no copy only if the shelf fits nowhere in the hexagon.
+- No other place that fits is nearer the middle, and a tie goes to the highest and then the leftmost. The measure of nearness is only tested, and so are the copy's name and that its par is the same.
+
+The compiler also checks that stars are only recorded by the step that adds the last mug, that a round is only saved by a twist, Undo, a hint, firing or Restart, and that no key of the workshop's does one of those. It checks too that copying a link stores nothing, and that "Edit a copy" saves no stars or round and opens no shelf. It's proved that a hint gives the solver a limit of at least 5,000.
 
 ## What's only tested
 
 No other proof covers what the page passes to the rules, or what it does with their answers.
 
 - All that the page draws and says, and its mouse, touch and keys. Each kind of jam has its words and its mark read back. One test twists every mug of the eighteen shelves both ways, and compares the page with the rules, including each jam's mark, words, crossing and what a screen reader is told. Another plays them all by their hints. The labels and the live message are read back, but no real screen reader has been tried.
-- That nothing needs a scroll or covers anything else, before and after firing, at sixteen sizes. The workshop is tried at those too, and a handmade shelf with a wide name at fourteen. The smallest are 568 by 320 sideways and 320 by 640 upright.
+- That nothing needs a scroll or covers anything else, before and after firing, at sixteen sizes. The workshop is tried at those too, and a handmade shelf with a wide name at fourteen. Shelves 13 and 18 and a daily one are tried at three as they fire. The smallest are 568 by 320 sideways and 320 by 640 upright.
 - That each change to a round is stored, that the right one is resumed, and which shelf a visit opens. Two tabs that play at random are compared with a plain model.
 - The workshop's Clear, Undo and kept draft, names, following and copying a link, and the dresser's handmade list, including two tabs, spoiled data and a browser that won't store or copy.
+- When a fired shelf offers its two buttons, and what they give. Sixteen numbered shelves and all of 2027's daily ones have a copy that plays with the same par, and shelves 13 and 15 have none.
 - That a tap only picks a mug, that a drag twists the way that it went, that no message moves the shelf, and that leaving the window changes nothing.
 - That the page records a hint when it shows one, and saves the right stars under the right name. The claims about its vars, in game.stet, are checked after each event of a test, and not in a release.
 - That a hint never gives up on a numbered shelf. Every position of sixteen shelves is tried. Shelves 16 and 17 have tens of millions, so they get random play.
@@ -136,7 +142,7 @@ No other proof covers what the page passes to the rules, or what it does with th
 - That each of the eighteen shelves starts with no room, and has the par that the solver finds.
 - That the daily shelves haven't changed: all of 2027's, one in 2028, and one as the page draws it in two time zones.
 
-Some proved rules are tested against plain models too: pushes against torques in the plane, twists on random shelves both with and without an edge in reach, a round against a list of its shelves, and the solver against a search of every run of twists.
+Some proved rules are tested against plain models too: pushes against torques in the plane, twists on random shelves both with and without an edge in reach, a round against a list of its shelves, the solver against a search of every run of twists, and a copy's place against distances in the plane.
 
 The sound's switch is tested against a fake speaker. The real one is run in a test, but nothing checks what comes out of it.
 
@@ -147,7 +153,7 @@ The sound's switch is tested against a fake speaker. The real one is run in a te
 | rules/ | The game, with no vars or views. Start with mug.stet, shelf.stet and chain.stet |
 | rules/proofs/ | The lemmas behind the claims of chain.stet, solver.stet and code.stet |
 | game.stet, drag.stet, keys.stet, firing.stet, saved.stet, days.stet | The page's state, and what changes it |
-| workshop.stet, cursor.stet, links.stet | The same for the workshop and links, whose rules are in draft.stet, code.stet and handmade.stet |
+| workshop.stet, cursor.stet, links.stet | The same for the workshop and links, whose rules are in draft.stet, code.stet, centering.stet and handmade.stet |
 | geometry.stet, glazes.stet, sound.stet, speaker.stet | Places, colors and sounds |
 | views/ | The markup, with each file's styles beside it |
 
