@@ -85,52 +85,60 @@ Where the brief is silent, these were decided:
 
 ## What's proved
 
-These are about site/src/rules, except where they say what's stored. They hold for every shelf and twist, provided that the call returns. A twist of a mug that's on the shelf is proved to end, and not to panic unless a cell's number overflows. That isn't proved of the rest.
+These hold for every shelf and twist. They're about the game's rules, in site/src/rules, except for the last list. That the page hands the rules the right shelf and round, and shows and saves their answers, is only tested.
+
+A twist of a mug that's on the shelf is proved to finish, and not to crash unless a cell's row or column overflows. Everything else is proved only to give the right answer if it gives one.
 
 Twists:
 
-- Every body and handle is on the shelf, and no two share a cell. For two mugs that both move, this rests on a check that's made on every twist, and which refuses it.
+- Every body and handle is on the shelf, and no two share a cell. No twist, edit, link or stored data can change that. Whether two moving mugs would land in one cell is checked on every twist, and the twist is refused if so.
 - In a twist that's made, the chosen mug turns one step the chosen way, and every mug that's in the way moves as it's pushed.
+- A swinging handle shoves a body along the line that the handle travels. A sliding mug shoves a body ahead of it, and likewise a mug whose handle it meets end on. Any other handle that's met turns the way that it's pressed.
 - No mug moves, or is blamed for a jam, unless a line of pushes leads to it from the twisted mug.
-- The mug that's blamed would leave the shelf, move in two ways or land on another, as its jam says. A twist is never refused if every push could be obeyed with each mug left in a place of its own on the shelf. Which of several mugs at fault gets the blame isn't proved.
-- Every jam over the edge has a crossing, and no other jam does. It's on the shelf's edge, and the blamed mug's body would end up just beyond it, or its handle if the body would stay on.
-- A swinging handle shoves a body along its own line, and a sliding mug shoves a body, or a handle that it meets end on, the same way. Any other handle that's met turns the way that it's pressed.
+- A twist is never refused if every push could be obeyed with each mug left in a place of its own on the shelf.
+- The mug that's blamed would leave the shelf, move in two ways or land on another, as its jam says. Which of several mugs at fault gets the blame isn't proved.
+- A jam over the edge, and no other jam, names the side of a cell where the mug would go over. That side is on the shelf's edge. The blamed mug's body would end up just beyond it, or its handle would if the body stays on.
 
 A round:
 
 - Until the last mug is on, its shelf jams and moves just as above. A refused twist changes nothing and costs nothing. Any other adds one to the count, and no twist adds or loses a mug.
 - A twist and then an Undo leave the shelf and the count as they were, and a second Undo goes where it would have gone without that twist. Longer runs of Undo are only tested.
-- Once a hint is recorded, nothing in that round clears it, and nothing but a hint records one.
-- A half-played round that's written down and resumed comes back just as it was: its mugs, its count, what Undo can take back and its hint. Whatever is resumed has its mugs where its twists lead by the rules. The trip through JSON and the browser's storage is only tested.
+- Only a hint marks a round as hinted, and no twist or Undo clears that mark.
+- A half-played round can be rebuilt from its list of twists just as it was: its mugs, its count, what Undo can take back and its hint. No stored round can put a mug where its twists don't lead. Getting the latest round back from the browser isn't proved, and REVIEWS.md has a case where the Back button loses it.
 - The last mug can be added exactly when there's room for it. The other mugs stay put, the count stays the same, and nothing changes afterward.
-- The stars are just as Playing says, given the count, the par and the record of a hint. Recording a result keeps the better of the two for that shelf, and changes no other shelf's.
+- The stars are just as Playing says, given the count, the par and whether a hint was taken. Recording a result keeps the better of the old and new stars for that shelf, and changes no other shelf's.
 
 Hints and par:
 
-- A way that the solver finds does make room, and no shorter way does. If it reports a dead end, there's no way at all. It may give up instead, and when it does so is only tested.
-- Every date's shelf has a par of at least four, which is the fewest twists that make room. That the packer finds a shelf at all is only tested.
+- Hints and pars come from a search. A way that it finds does make room, and no shorter way does. If it reports a dead end, there's no way at all.
+- The search may give up instead, and when it does so is only tested. So it isn't proved that you get a hint, or that every handmade shelf with a way to make room can be played.
+- Every date's shelf has a par of at least four, which is the fewest twists that make room. That a shelf is found for the date at all is only tested, and so are the eighteen numbered shelves' pars.
 
 The workshop and handmade shelves:
 
-- The first rule above holds for every shelf that can exist, so no edit, link or stored data can break it.
-- A new mug's handle takes the first free neighbor clockwise from the right, and a turned one takes the next. Each is refused only if there's none. Just a cell with nothing in it can be cut or mended, and no tool changes any other mug or cell. Which reason a refusal gives is only tested.
+- A new mug's handle takes the first free neighbor clockwise from the right, and a turned one takes the next. Each is refused only if there's none. Only a cell with nothing in it can be cut or mended, and no tool changes any other mug or cell. Which reason a refusal gives is only tested.
 - "Pack the rest" leaves no room, and moves no mug. It's refused only if there was no room before.
-- The code of any shelf that's cut from the hexagon reads back as just those cells and mugs, with the mugs in reading order. No other text reads as that shelf. That its characters are the ones given above, and its trip through the address, are only tested.
-- A shelf that can be played is the one that its code gives, whatever its name. It starts with no room, and its par is the fewest twists that make some. Any other is refused for the reason that's given.
-- A handmade shelf's stars and round are saved under a name that no other shelf has. Adding one to the dresser stores nothing outside the handmade list, and removing one touches only that list and its own round.
+- Any shelf that's cut from the hexagon has just one code. That reads back as the same cells and mugs, with the mugs in reading order. That the code uses the characters given above, and survives being put in a link, is only tested.
+- A handmade shelf that can be played is the one that its code gives, whatever its name. It starts with no room, and its par is the fewest twists that make some.
+- If a code is refused, the reason is true: it isn't a shelf, there's room already, there's no way to make room, or the search gave up.
 
 A copy of a numbered or daily shelf:
 
-- Its code reads back as just the starting cells and mugs, all moved by the same amount, with none turned. There's no copy only if the shelf fits nowhere in the hexagon.
-- No other place that fits is nearer the middle, and a tie goes to the highest and then the leftmost. The measure of nearness is only tested, and so are the copy's name and that its par is the same.
+- Its code reads back as just the starting cells and mugs, all moved by the same amount, with none turned. Every shelf that fits somewhere in the hexagon has a copy.
+- No other place that fits is nearer the middle, and a tie goes to the highest and then the leftmost. How nearness is measured is only tested, and so are the copy's name and that its par is the same.
 
-The compiler also checks that stars are only recorded by the step that adds the last mug, that a round is only saved by a twist, Undo, a hint, firing or Restart, and that no key of the workshop's does one of those. It checks too that copying a link stores nothing, and that "Edit a copy" saves no stars or round and opens no shelf. It's proved that a hint gives the solver a limit of at least 5,000.
+The page's own steps:
+
+- Stars are saved only by the step that adds the last mug. A round is saved only by a twist, Undo, a hint, firing or Restart, and the workshop's shortcuts save none.
+- Copying a link stores nothing. "Edit a copy" saves no stars or round, and opens no shelf.
+- A handmade shelf has a name for its saves that no other shelf has. Adding one to the dresser saves only to the handmade list. Removing one changes only that list and its own round.
+- A hint's search is given a limit of at least 5,000 arrangements.
+
+Apart from copying a link, that list covers only what each step asks the page's saving code to do. It's only tested that the right thing is then stored for the right shelf, and that every other shelf keeps its stars, its round and its place in the dresser.
 
 ## What's only tested
 
-No other proof covers what the page passes to the rules, or what it does with their answers.
-
-- All that the page draws and says, and its mouse, touch and keys. Each kind of jam has its words and its mark read back. One test twists every mug of the eighteen shelves both ways, and compares the page with the rules, including each jam's mark, words, crossing and what a screen reader is told. Another plays them all by their hints. The labels and the live message are read back, but no real screen reader has been tried.
+- All that the page draws and says, and its mouse, touch and keys. Each kind of jam has its words and its mark read back. One test twists every mug of the eighteen shelves both ways, and compares the page with the rules, including each jam's mark, its words, where it crosses the edge and what a screen reader is told. Another plays them all by their hints. The labels and the live message are read back, but no real screen reader has been tried.
 - That nothing needs a scroll or covers anything else, before and after firing, at sixteen sizes. The workshop is tried at those too, and a handmade shelf with a wide name at fourteen. Shelves 13 and 18 and a daily one are tried at three as they fire. The smallest are 568 by 320 sideways and 320 by 640 upright.
 - That each change to a round is stored, that the right one is resumed, and which shelf a visit opens. Two tabs that play at random are compared with a plain model.
 - The workshop's Clear, Undo and kept draft, names, following and copying a link, and the dresser's handmade list, including two tabs, spoiled data and a browser that won't store or copy.
@@ -138,11 +146,11 @@ No other proof covers what the page passes to the rules, or what it does with th
 - That a tap only picks a mug, that a drag twists the way that it went, that no message moves the shelf, and that leaving the window changes nothing.
 - That the page records a hint when it shows one, and saves the right stars under the right name. The claims about its vars, in game.stet, are checked after each event of a test, and not in a release.
 - That a hint never gives up on a numbered shelf. Every position of sixteen shelves is tried. Shelves 16 and 17 have tens of millions, so they get random play.
-- That the solver gets through 4,096 arrangements, and gives up on 8,192. Its limit is 5,000. No numbered shelf is known to need more than about 200, and a search of handmade ones found none that starts out needing 1,000. So the words for giving up, and for a shelf that's too tangled, are tested apart from the page.
-- That each of the eighteen shelves starts with no room, and has the par that the solver finds.
+- That the search gets through 4,096 arrangements, and gives up on 8,192. Its limit is 5,000. No numbered shelf is known to need more than about 200, and a hunt through handmade ones found none that starts out needing 1,000. So the words for giving up, and for a shelf that's too tangled, are tested apart from the page.
+- That each of the eighteen shelves starts with no room, and has the par that the search finds.
 - That the daily shelves haven't changed: all of 2027's, one in 2028, and one as the page draws it in two time zones.
 
-Some proved rules are tested against plain models too: pushes against torques in the plane, twists on random shelves both with and without an edge in reach, a round against a list of its shelves, the solver against a search of every run of twists, and a copy's place against distances in the plane.
+Some proved rules are tested against plain models too: pushes against torques in the plane, twists on random shelves both with and without an edge in reach, a round against a list of its shelves, the search against a trial of every run of twists, and a copy's place against distances in the plane.
 
 The sound's switch is tested against a fake speaker. The real one is run in a test, but nothing checks what comes out of it.
 
