@@ -1,5 +1,51 @@
 # Reviews
 
+## 2027-01-09, second review, at commit 185da62
+
+This one looked where the review below didn't: at touch, the calendar and the browser's settings. Three bugs were found, and none loses anything that's saved. The Back button's bug, below, is still there. Touch was emulated in Chromium, and no real phone was tried. Points are in CSS pixels from the page's top left, and each case starts with nothing stored.
+
+### Bug 1: a tap that slips a little twists the mug
+
+**Input.** On a touch screen of 320 by 640, choose shelf 18. Put a finger on the left of mug 1's body, at (128, 110), and lift it at (128, 103).
+
+**The right answer.** Mug 1 is picked, and the count stays at 0. README.md says that "a tap only picks a mug". Chromium takes this for a tap: it sends a click and no `touchmove`, as it does for a slip of up to 14 pixels.
+
+**What it did.** Mug 1 was twisted clockwise, and the count went to 1 and was saved. Undo takes it back, if the player notices. At 390 by 844 a slip of 9 pixels did the same, and at 844 by 390 one of 10.
+
+### Bug 2: a tap on one mug picks its neighbor
+
+**Input.** On a touch screen of 390 by 844, choose shelf 18. With nothing picked, tap (156, 189) without moving. That's inside mug 1's body, 16 pixels from its middle and 6 from its edge. Then press the bench's "Twist clockwise".
+
+**The right answer.** Mug 1 is picked and twisted, as it is if a mouse clicks the same point. The page's own test says "while no mug is picked, a press on any part of one picks it and does nothing else".
+
+**What it did.** Mug 3 was picked, and the button tried to twist that one, and said "Jammed!". Likewise (211, 229), on mug 4, picked mug 7. Of 204 taps on the outer third of this shelf's bodies, 9 picked a neighbor. None of 221 nearer their middles did.
+
+### Bug 3: in a dresser that's left open overnight, Today is yesterday's shelf
+
+**Input.** Fire Today's shelf, and press "See your dresser", which is where a daily firing ends. Go to another tab. Come back after midnight, and press Today.
+
+**The right answer.** Today has no stars, and opens the new date's shelf. README.md says "Today is the player's own date."
+
+**What it did.** At 00:01 on 2027-01-09, by the real clock, Today still had the two stars of the day before, and opened "Shelf for 2027-01-08". It was the same with the clock moved on eleven hours. Closing the dresser and opening it again puts it right.
+
+### For the owner to decide
+
+- **Should an arrow take presses from the mug beside it?** On shelf 18 at 1280 by 800, pick mug 1, and click mug 4's body 27 to 32 pixels from its middle, toward the clockwise arrow. That's outside the arrow as it's drawn, but it twists mug 1 and doesn't pick mug 4.
+- **Should Restart be undoable?** One press of R, which is next to F, drops a round of any length, and Z doesn't bring it back.
+- **Should an upright phone that's shorter than 640 fit too?** A browser's own bars can leave less. Shelf 18 needs a scroll of 56 pixels at 375 by 553, and 49 at 360 by 560.
+
+### What else was tried, and held
+
+All of it was on the built site in Chromium, except for the search's size. No other browser or screen reader was tried.
+
+- **Touch and mouse:** 136 taps on arrows, 156 on the workshop's cells, a double tap on an arrow or on a shelf in the dresser, and a drag that ends off the shelf.
+- **Keys:** with Ctrl, Alt or Meta, in capitals, with nothing focused, behind the dresser, and a held Enter on "Add it and fire". A name was typed through an input method.
+- **Dates:** 732 daily shelves in a row each opened within 0.2 seconds. Today was right in six locales, among them Thai, Persian and Arabic, and in zones from UTC-11 to UTC+14. A daily round could be finished after its day had left the dresser.
+- **Saving:** the stars, the draft and the handmade list outlasted the Back button, and those and a hinted round outlasted a restart of the browser. A round of 20,000 twists resumed in 0.3 seconds, and Undo went back just 1,000.
+- **Links:** from `/index.html`, with a fragment or extra fields, and copied over plain HTTP.
+- **Settings:** dark mode, reduced motion, forced colors and a 24-pixel font. The sound's output was measured, and its switch silences a firing's chimes.
+- **The search's size,** in a model written for this review: random play on shelves 16 and 17 needed at most 167 arrangements, and a hunt through 14 million handmade shelves at most 948. The limit is 5,000.
+
 ## 2027-01-09, at commit 69abb31
 
 One bug was found. "The ring" below is the link `/?shelf=xxxx-xo43x-x1ooox-x2oxo5x-xo1o3x-xo4ox-xxxx&name=Ring`.
