@@ -204,20 +204,21 @@ test "a round that the browser won't store is warned of once, and lasts for the 
   expect twists(tab) == "1"
 }
 
-// A round as a plain list of its shelves, and a tab with the round that it shows.
+// A round as a plain list of its shelves, and a tab with the shelf that it has open.
 data Model { shelves: List<Shelf>, was_hinted: Bool = false }
-data Seat { tab: BrowserTab, level: Int, model: Model }
+data Seat { tab: BrowserTab, level: Int }
 
 fn fresh(level: Int) -> Model { Model { shelves: [levels.all[level].shelf] } }
 
-test "two tabs that play, leave and come back at random agree with a plain model" {
+// The model has one round for each shelf, so no page may show or play on from an older one.
+test "two tabs that play, leave and come back at random always show each shelf's latest round" {
   set_time_limit(120s)
   var rng = random.new(each(0..4)), kept = List.filled_by(4, level => fresh(level))
-  var seats = List.filled_by(2, _ => Seat { tab: open_game(), level: 0, model: fresh(0) })
+  var seats = List.filled_by(2, _ => Seat { tab: open_game(), level: 0 })
   for seat in seats { seat.tab.set_frame_rate(4) }
   for _ in 0..60 {
     edit seat = seats[rng.below(2)]
-    (tab, before) = (seat.tab, copy seat.model)
+    (tab, before) = (seat.tab, copy kept[seat.level])
     shelf = before.shelves[before.shelves.size - 1]
     match rng.below(10) {
       0..=3 => {
@@ -225,15 +226,17 @@ test "two tabs that play, leave and come back at random agree with a plain model
         if moves.is_empty() { continue }
         (move, next) = moves[rng.below(moves.size)]
         twist(tab, move.mug + 1, move.spin.name)
-        seat.model.shelves.push(next)
+        kept[seat.level].shelves.push(next)
       }
       4 => {
         tab.press("z")
-        seat.model.shelves.truncate(max(before.shelves.size - 1, 1))
+        kept[seat.level].shelves.truncate(max(before.shelves.size - 1, 1))
       }
       5 => {
         tab.press("h")
-        if solver.solve(shelf) is :way(way) and not way.is_empty() { seat.model.was_hinted = true }
+        if solver.solve(shelf) is :way(way) and not way.is_empty() {
+          kept[seat.level].was_hinted = true
+        }
       }
       6 => {
         // Firing shows whether a hint was remembered, and then the shelf is started again.
@@ -247,21 +250,21 @@ test "two tabs that play, leave and come back at random agree with a plain model
           tab.click("Restart")
         }
 
-        seat.model = fresh(seat.level)
-        kept[seat.level] = seat.model
+        kept[seat.level] = fresh(seat.level)
       }
       else => {
         if rng.below(2) == 0 { tab.reload() }
         seat.level = rng.below(2) * 3
         choose(tab, "{seat.level + 1}.")
-        seat.model = kept[seat.level]
       }
     }
 
-    if seat.model != before { kept[seat.level] = seat.model }
     wait(1s)
-    count = seat.model.shelves.size - 1
-    expect twists(tab) == "{count}" and all_drawn(tab) == places(seat.model.shelves[count])
-    expect tab.is_disabled("Undo") == (count == 0)
+    for other in seats {
+      shelves = kept[other.level].shelves
+      count = shelves.size - 1
+      expect twists(other.tab) == "{count}" and all_drawn(other.tab) == places(shelves[count])
+      expect other.tab.is_disabled("Undo") == (count == 0)
+    }
   }
 }
