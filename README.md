@@ -5,7 +5,7 @@ A puzzle for the browser. A potter has one mug left over, and a kiln shelf that 
 There are eighteen shelves, a new one each day, and a workshop in which to pack your own and send it to a friend. A shelf that you've fired can be passed on too. It's written in Stet, whose pages are experimental, and it has only been tried in Chromium.
 
     stet run --watch    # serves it at http://127.0.0.1:8080, and needs Node 22.15 or later
-    stet test           # runs the tests, some of them in Chromium
+    stet test           # runs the tests, some of them in Chromium, and with --scripts those in test/
     stet prove          # proves the claims
     stet release        # writes the site to site/dist
 
@@ -20,9 +20,10 @@ The browser keeps your best stars, and each shelf's half-played round: its mugs,
 - Choosing a shelf resumes it, even if it's the open one. The dresser marks those that have twists kept.
 - A visit opens the shelf that was last open, with nothing picked or marked. If that round was fired, or its day has left the dresser, it opens the first shelf that you haven't fired.
 - Firing and Restart drop that shelf's round alone.
-- With two tabs, the later change to a shelf's round is kept. A tab doesn't show the other's change until the shelf is chosen again, and the shelf that was last open is the one last chosen or changed in either.
+- After Back or Forward, the shelf that shows has its latest kept round. If that has changed meanwhile, nothing is picked or marked. A round that was fired or restarted meanwhile doesn't come back, and a shelf that was left fired stays so unless it has a new round.
+- A second tab catches up in the same way, as soon as the other makes a change. The shelf that was last open is the one last chosen or changed in either.
 - A kept round that can't be read, or that the rules don't allow, is dropped. The stars and other rounds stay.
-- If the browser won't store a round, the page says so, and holds it until the page is closed.
+- If the browser won't store a round, the page says so, and holds it until the page is closed, or another page changes that shelf's kept round.
 
 A screen reader is told the number of the mug that a jam marks or a hint rings, and the row and column of each mug's body and each free cell. Rows count from 1 at the top. Columns count half cells from 1 at the shelf's leftmost cell, so neighbors in a row are two apart.
 
@@ -50,14 +51,14 @@ A link is the page's address with `?shelf=CODE&name=NAME`. The code gives the he
 - The same code is the same shelf, under the name that it was last opened with. It has its own stars and round, even if a numbered shelf has the same mugs.
 - It plays like any other. Its mugs are numbered in reading order, and its rows and columns count from its own top row and leftmost cell. "Edit a copy" puts its starting arrangement and its name in the workshop.
 - The dresser lists each one that was opened for play, last added first, and leaves them out of its totals. Opening one again doesn't move it.
-- Remove drops a shelf and its round, and keeps its stars for when it's opened again. Removing the open one opens the first unfired shelf. Another tab that has it open can play on, which keeps that round but doesn't put the shelf back in the dresser.
+- Remove drops a shelf and its round, and keeps its stars for when it's opened again. Removing the open one opens the first unfired shelf. Another tab that has it open goes back to its start. It can play on, which keeps a new round but doesn't put the shelf back in the dresser.
 - Two tabs keep each other's additions. A stored shelf that can't be read, or has no par, is dropped alone. If the browser won't store a shelf, the page says so, and holds it until the page is closed.
 
 ## Passing on a fired shelf
 
 **Open question for the owner:** shelves 13 and 15 don't fit in the hexagon, so no draft or ordinary link can hold them. Cropping one would send a different puzzle, so for now those two offer neither button, and say why once they're fired. Should links and the workshop grow to hold them?
 
-Any other numbered or daily shelf offers "Copy link" and "Edit a copy" in place of its note, from when the last mug is added until that round is left or played again. A visit to the workshop doesn't leave the round.
+Any other numbered or daily shelf offers "Copy link" and "Edit a copy" in place of its note, from when the last mug is added until that round is left, or the shelf is played again in any tab. A visit to the workshop doesn't leave the round.
 
 - Both give the starting arrangement, without the last mug. It's the same way up, and the rest of the hexagon is cut away.
 - The average of its cells' centers is as near the hexagon's middle as it can be. Of places that are equally near, it takes the highest, and then the leftmost.
@@ -104,7 +105,7 @@ A round:
 - Until the last mug is on, its shelf jams and moves just as above. A refused twist changes nothing and costs nothing. Any other adds one to the count, and no twist adds or loses a mug.
 - A twist and then an Undo leave the shelf and the count as they were, and a second Undo goes where it would have gone without that twist. Longer runs of Undo are only tested.
 - Only a hint marks a round as hinted, and no twist or Undo clears that mark.
-- A half-played round can be rebuilt from its list of twists just as it was: its mugs, its count, what Undo can take back and its hint. No stored round can put a mug where its twists don't lead. Getting the latest round back from the browser isn't proved, and REVIEWS.md has a case where the Back button loses it.
+- A half-played round can be rebuilt from its list of twists just as it was: its mugs, its count, what Undo can take back and its hint. No stored round can put a mug where its twists don't lead. Getting the latest round back from the browser is only tested.
 - The last mug can be added exactly when there's room for it. The other mugs stay put, the count stays the same, and nothing changes afterward.
 - The stars are just as Playing says, given the count, the par and whether a hint was taken. Recording a result keeps the better of the old and new stars for that shelf, and changes no other shelf's.
 
@@ -130,17 +131,17 @@ A copy of a numbered or daily shelf:
 The page's own steps:
 
 - Stars are saved only by the step that adds the last mug. A round is saved only by a twist, Undo, a hint, firing or Restart, and the workshop's shortcuts save none.
-- Copying a link stores nothing. "Edit a copy" saves no stars or round, and opens no shelf.
+- Copying a link stores nothing, and nor does catching up with another page's round. "Edit a copy" saves no stars or round, and opens no shelf.
 - A handmade shelf has a name for its saves that no other shelf has. Adding one to the dresser saves only to the handmade list. Removing one changes only that list and its own round.
 - A hint's search is given a limit of at least 5,000 arrangements.
 
-Apart from copying a link, that list covers only what each step asks the page's saving code to do. It's only tested that the right thing is then stored for the right shelf, and that every other shelf keeps its stars, its round and its place in the dresser.
+Apart from copying a link and catching up, that list covers only what each step asks the page's saving code to do. It's only tested that the right thing is then stored for the right shelf, and that every other shelf keeps its stars, its round and its place in the dresser.
 
 ## What's only tested
 
 - All that the page draws and says, and its mouse, touch and keys. Each kind of jam has its words and its mark read back. One test twists every mug of the eighteen shelves both ways, and compares the page with the rules, including each jam's mark, its words, where it crosses the edge and what a screen reader is told. Another plays them all by their hints. The labels and the live message are read back, but no real screen reader has been tried.
 - That nothing needs a scroll or covers anything else, before and after firing, at sixteen sizes. The workshop is tried at those too, and a handmade shelf with a wide name at fourteen. Shelves 13 and 18 and a daily one are tried at three as they fire. The smallest are 568 by 320 sideways and 320 by 640 upright.
-- That each change to a round is stored, that the right one is resumed, and which shelf a visit opens. Two tabs that play at random are compared with a plain model.
+- That each change to a round is stored, that the right one is resumed, and which shelf a visit opens. Two tabs that play at random are compared with a plain model, which has one round for each shelf. test/back_button.mjs tries Back and Forward on the built site, in a Chromium that brings back the page that was left.
 - The workshop's Clear, Undo and kept draft, names, following and copying a link, and the dresser's handmade list, including two tabs, spoiled data and a browser that won't store or copy.
 - When a fired shelf offers its two buttons, and what they give. Sixteen numbered shelves and all of 2027's daily ones have a copy that plays with the same par, and shelves 13 and 15 have none.
 - That a tap only picks a mug, that a drag twists the way that it went, that no message moves the shelf, and that leaving the window changes nothing.

@@ -1,4 +1,5 @@
 // The shelf that's being played, and all that the player can do to it.
+import storage
 import ./firing
 import ./glazes { Decor }
 import ./rules/chain { Chain, Jam, Twist }
@@ -32,6 +33,9 @@ pub live outlook: Chain? = match (@selected, @attempt) {
 pub live jam: Jam? = @outlook?.jam
 pub live hinted_spin: Spin? = if @hint is some(:way(twists)) { twists[0].spin } else { none }
 pub live is_jammed = @attempt?.was_refused else false
+
+// This hears other tabs, and what a page has missed when Back or Forward brings it back.
+live other_pages = storage.watch(saved.round_key(@level.id), on.outside_change: catch_up())
 
 // A refused twist always has a mug to mark, and a hint that's on show has cost its star.
 tested claim if @is_jammed { @jam is not none }
@@ -70,6 +74,19 @@ pub fn play_handmade(next: Level) {
 pub fn remove_handmade(id: LevelId) {
   saved.remove_shelf(id)
   if @level.id == id { play(first_unfired()) }
+}
+
+// Takes up the open shelf's kept round, so that the next change can't replace it with an older one.
+fn catch_up() {
+  // Catching up is no change, so it can't cost another page its round.
+  claim never uses Storage.set
+
+  // A fired round isn't kept, and stays on show until the shelf has a new one.
+  shown = if @round.is_loaded { Round(@level.shelf) } else { @round }
+  latest = saved.round_of(@level)
+  if latest == shown { return }
+  @selected = none
+  set_out(latest)
 }
 
 pub fn start_over() {

@@ -128,12 +128,11 @@ test "copying stores nothing but the draft, even while another tab plays the she
   (tab, other) = (open_game(), open_game())
   twist(tab, 3, "counterclockwise")
   tab.click("Add it and fire")
-  for address in ["/?shelf={like_1}&name=Mine", "/"] {
-    other.visit(address)
-    if address == "/" { choose(other, "1.") }
-    twist(other, 4, "clockwise")
-  }
+  other.visit("/?shelf={like_1}&name=Mine")
+  twist(other, 4, "clockwise")
 
+  // Once this tab heard of a new round of its own shelf, it would show that, with no buttons.
+  tab.store(:local, "round/1", other.stored(:local, "round/handmade/{like_1}"), is_heard: false)
   before = all_but_the_draft(tab)
   expect before.count(((key, _)) => key.starts_with("round/")) == 2
   for button in ["Copy link", "Edit a copy"] { tab.click(button) }

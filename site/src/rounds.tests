@@ -2,7 +2,8 @@
 import random
 import test_tabs { BrowserTab, css, wait }
 import ./helpers {
-  all_drawn, choose, fire, follow_hint, message, open_game, places, stars, title, twist, twists,
+  all_drawn, choose, fire, follow_hint, marked, message, open_game, places, stars, title, twist,
+  twists,
 }
 import ./rules/levels
 import ./rules/shelf { Shelf }
@@ -174,15 +175,47 @@ test "a round that can't be read, or that the rules don't allow, is dropped alon
 
 test "with two tabs on one shelf the later change is kept, and what changes nothing isn't one" {
   (first, second) = (open_game(), open_game())
-  twist(first, 3, "counterclockwise")
   second.click("Hint")
+  twist(first, 3, "counterclockwise")
   for _ in 0..2 { twist(first, 4, "clockwise") }
   later = (twists(first), all_drawn(first))
+  kept = first.stored(:local, "round/1")
+
+  // The second tab is left with just its hint, and hasn't yet heard of the twists.
+  second.click("Restart")
+  second.click("Hint")
+  second.store(:local, "round/1", kept, is_heard: false)
 
   // These are a second hint, an Undo with nothing to undo, and a jam.
   for key in ["h", "z", "right"] { second.press(key) }
+  expect twists(second) == "0" and marked(second) == [1]
   second.reload()
   expect (twists(second), all_drawn(second)) == later and twists(second) != "0"
+}
+
+test "a pick and its marks go when another page changes that shelf's round, and only then" {
+  (first, second) = (open_game(), open_game())
+  twist(first, 3, "clockwise")
+  choose(second, "18.")
+  twist(second, 1, "clockwise")
+  expect marked(first) == [1] and first.is_enabled("Twist clockwise")
+  choose(second, "1.")
+  second.click("Hint")
+  expect marked(first) == [] and message(first) == "Pick a mug to twist."
+}
+
+test "a fired shelf stays on show until another page has a new round of it" {
+  (first, second) = (open_game(), open_game())
+  twist(first, 3, "counterclockwise")
+  fire(first)
+  expect twists(second) == "0"
+  choose(second, "18.")
+  twist(second, 1, "clockwise")
+  expect stars(first) == "3 of 3 stars"
+  choose(second, "1.")
+  twist(second, 2, "clockwise")
+  expect twists(first) == "1" and all_drawn(first) == all_drawn(second)
+  expect first.count(css(".stage-cold")) == 1
 }
 
 test "a round that the browser won't store is warned of once, and lasts for the visit" {
@@ -202,6 +235,19 @@ test "a round that the browser won't store is warned of once, and lasts for the 
   expect twists(tab) == "1"
   tab.reload()
   expect twists(tab) == "1"
+}
+
+test "a round that the browser wouldn't store gives way to one that another page has kept since" {
+  (first, second) = (open_game(), open_game())
+  for tab in [first, second] { choose(tab, "18.") }
+  first.set_storage_full(true)
+  twist(first, 1, "clockwise")
+  first.set_storage_full(false)
+  for _ in 0..2 { follow_hint(second) }
+  wait(1s)
+  expect twists(first) == "2" and all_drawn(first) == all_drawn(second)
+  second.click("Restart")
+  expect twists(first) == "0"
 }
 
 // A round as a plain list of its shelves, and a tab with the shelf that it has open.

@@ -20,14 +20,20 @@ table Loss | warning: Str {
 data KeptShelf { name: Text, rank: Int }
 KeptShelf is Json { is_saved = true }
 
+// A text that the browser refused to store, and the one that it went on holding.
+data Unsaved { text: Text?, in_place_of: Text? }
+
 pub const shelf_prefix = "handmade/"
 
 live progress_slot = storage.slot("progress", Progress {})
 live sound_slot = storage.slot("sound", true)
 
-// What the browser refused to store, by key. It lasts until the page is closed.
-var unsaved = Map<Text, Text?>()
+// These are by key. Each lasts until the page is closed, or another page changes that key.
+var unsaved = Map<Text, Unsaved>()
 var warned_of = Set<Loss>()
+
+live other_pages =
+  storage.watch("", on.outside_change: @unsaved.retain((key, held) => is_latest(key, held)))
 
 pub live progress = @progress_slot.value
 pub live has_sound = @sound_slot.value
@@ -38,8 +44,12 @@ pub fn record(id: LevelId, stars: Stars) {
 
 pub fn toggle_sound() { @sound_slot.set(not @has_sound) }
 
+fn is_latest(key: Str, held: Unsaved) -> Bool { Storage.get(:local, key) == held.in_place_of }
+
 fn stored(key: Str) -> Text? {
-  if @unsaved.get(key) is some(held) { held } else { Storage.get(:local, key) }
+  // Whoever asks may have heard of another page's change before this file has.
+  if @unsaved.get(key) is some(held) and is_latest(key, held) { return held.text }
+  Storage.get(:local, key)
 }
 
 fn store(key: Str, text: Text?, loss: Loss) {
@@ -49,7 +59,7 @@ fn store(key: Str, text: Text?, loss: Loss) {
   } else {
     if not @warned_of.has(loss) { toasts.show(loss.warning, kind: :warning) }
     @warned_of.add(loss)
-    @unsaved[key] = text
+    @unsaved[key] = Unsaved { text, in_place_of: Storage.get(:local, key) }
   }
 }
 
