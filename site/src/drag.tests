@@ -3,7 +3,7 @@
 import math { tau }
 import random
 import test_tabs { BrowserTab, css, wait }
-import ./helpers { drawn, marked, message, open_game, pick, twists }
+import ./helpers { choose, drawn, marked, message, open_game, open_phone, pick, picked, twists }
 
 with test_tabs
 
@@ -140,4 +140,22 @@ test "pressing a gap lets go of the selected mug" {
   tab.pointer_down()
   let_go(tab)
   expect tab.count(css(".knob")) == 0
+}
+
+test "a tap that slips a little only picks the mug, and a drag still twists it" {
+  page = css("html")
+  tab = open_phone(320, 640)
+  choose(tab, "18.")
+  tab.finger_down(page, 128.0, 110.0)
+  tab.finger_move(page, 128.0, each(103.0, 97.0, 96.0))
+  tab.finger_up()
+  wait(1s)
+  expect picked(tab) == [1] and twists(tab) == "0" and tab.stored(:local, "round/18") is none
+
+  tab.reload()
+  tab.finger_down(page, 179.0, 110.0)
+  tab.finger_move(page, 160.0, 143.0)
+  tab.finger_up()
+  wait(1s)
+  expect twists(tab) == "1" and drawn(tab, 1).ends_with("rotate(60.0)")
 }

@@ -1,5 +1,5 @@
 // Steps and questions that the page's tests share. Mugs count from 1, as their labels do.
-import test_tabs { BrowserTab, css, open_tab, role, wait }
+import test_tabs { BrowserTab, css, open_blank_tab, open_tab, role, wait }
 import ./rules/shelf { Shelf }
 
 // Eight mugs around a hole, with a par of 3.
@@ -18,6 +18,15 @@ pub fn open_game() -> BrowserTab {
   tab
 }
 
+pub fn open_phone(width: Int, height: Int) -> BrowserTab {
+  tab = open_blank_tab()
+  tab.add_touch_screen()
+  tab.resize(width, height)
+  tab.store(:local, "sound", "false")
+  tab.visit("/")
+  tab
+}
+
 pub fn open_link(tab: BrowserTab, code: Str, name: Str) {
   tab.visit("/?shelf={code}&name={name.percent_encode()}")
 }
@@ -32,6 +41,12 @@ pub fn copy_link(tab: BrowserTab) -> Text {
 
 // This uses the focus, because a pointer on the shelf needs a real browser too.
 pub fn pick(tab: BrowserTab, mug: Int) { tab.focus(css("#mug-{mug}")) }
+
+pub fn picked(tab: BrowserTab) -> List<Int> {
+  List
+    .filled_by(tab.count(css(".piece")), i => i + 1)
+    .filter(mug => tab.count(css("#mug-{mug}[aria-pressed=true]")) == 1)
+}
 
 // The way is "clockwise" or "counterclockwise".
 pub fn twist(tab: BrowserTab, mug: Int, way: Str) {
