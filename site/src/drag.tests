@@ -3,7 +3,10 @@
 import math { tau }
 import random
 import test_tabs { BrowserTab, css, wait }
-import ./helpers { choose, drawn, marked, message, open_game, open_phone, pick, picked, twists }
+import ./helpers {
+  Pointer, all_drawn, choose, drawn, hold, lift, marked, message, open_game, open_phone, pick,
+  picked, twists,
+}
 
 with test_tabs
 
@@ -158,4 +161,47 @@ test "a tap that slips a little only picks the mug, and a drag still twists it" 
   tab.finger_up()
   wait(1s)
   expect twists(tab) == "1" and drawn(tab, 1).ends_with("rotate(60.0)")
+}
+
+// The point that's this far away, in a direction that's given in whole turns.
+fn away(from: (F64, F64), pixels: F64, turns: F64) -> (F64, F64) {
+  (from.0 + pixels * (turns * tau).cos(), from.1 + pixels * (turns * tau).sin())
+}
+
+test "a press that wanders up to 14 pixels moves no mug and marks no jam, on any screen" {
+  set_time_limit(120s)
+  pointer = each(Pointer.all)
+  (width, height) = each((320, 640), (568, 320), (1280, 800))
+  tab = open_game()
+  tab.set_frame_rate(4)
+  tab.resize(width, height)
+  choose(tab, "18.")
+  start = all_drawn(tab)
+  var rng = random.new(width)
+  for _ in 0..10 {
+    mug = 1 + rng.below(start.size)
+    hollow = tab.bounding_box(css("#mug-{mug} .hollow"))
+    radius = hollow.width / 2.0
+    from = away((hollow.x + radius, hollow.y + radius), radius * rng.float().sqrt(), rng.float())
+    hold(tab, pointer, css("html"), [from] + List.filled_by(2, _ => away(from, 13.9, rng.float())))
+    wait(1s)
+    expect tab.count(css(".forecast, .culprit")) == 0 and drawn(tab, mug) == start[mug - 1]
+    lift(tab, pointer)
+    expect tab.count(css(".forecast, .culprit")) == 0 and twists(tab) == "0"
+
+    // This is on the bricks, and takes the arrows away.
+    hold(tab, pointer, board, [(-90.0, -70.0)])
+    lift(tab, pointer)
+  }
+
+  expect all_drawn(tab) == start and tab.stored(:local, "round/18") is none
+}
+
+test "a press that has gone more than 14 pixels is a drag, even if it ends nearer" {
+  pointer = each(Pointer.all)
+  tab = open_phone(320, 640)
+  choose(tab, "18.")
+  hold(tab, pointer, css("html"), [(128.0, 110.0), (128.0, 95.0), (128.0, each(95.0, 100.0))])
+  lift(tab, pointer)
+  expect twists(tab) == "1"
 }

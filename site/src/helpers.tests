@@ -48,6 +48,26 @@ pub fn picked(tab: BrowserTab) -> List<Int> {
     .filter(mug => tab.count(css("#mug-{mug}[aria-pressed=true]")) == 1)
 }
 
+pub type Pointer = mouse | finger
+
+// Presses at the first point, and goes through the others without letting go.
+pub fn hold(tab: BrowserTab, pointer: Pointer, target: Str, path: [(F64, F64)]) {
+  for i, (x, y) in path {
+    match pointer {
+      :mouse => {
+        tab.point_at(target, x, y)
+        if i == 0 { tab.pointer_down() }
+      }
+      :finger => if i == 0 { tab.finger_down(target, x, y) } else { tab.finger_move(target, x, y) }
+    }
+  }
+}
+
+pub fn lift(tab: BrowserTab, pointer: Pointer) {
+  if pointer == :mouse { tab.pointer_up() } else { tab.finger_up() }
+  wait(1s)
+}
+
 // The way is "clockwise" or "counterclockwise".
 pub fn twist(tab: BrowserTab, mug: Int, way: Str) {
   pick(tab, mug)

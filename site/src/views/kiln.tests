@@ -1,29 +1,16 @@
 // What a press anywhere on the shelf may do.
 import math { tau }
 import test_tabs { BrowserTab, css, wait }
-import ../helpers { choose, marked, message, open_game, pick, twist, twists }
+import ../helpers { Pointer, choose, hold, lift, marked, message, open_game, pick, twist, twists }
 import ../rules/levels
 
 with test_tabs
 
 const board = css("#shelf")
 
-type Pointer = mouse | finger
-
 fn press(tab: BrowserTab, pointer: Pointer, x: F64, y: F64) {
-  match pointer {
-    :mouse => {
-      tab.point_at(board, x, y)
-      tab.pointer_down()
-      tab.pointer_up()
-    }
-    :finger => {
-      tab.finger_down(board, x, y)
-      tab.finger_up()
-    }
-  }
-
-  wait(1s)
+  hold(tab, pointer, board, [(x, y)])
+  lift(tab, pointer)
 }
 
 test "while no mug is picked, a press on any part of one picks it and does nothing else" {
