@@ -1,29 +1,47 @@
 // Twisting a mug by dragging it round. Nothing is twisted until it's let go.
 import ./game
-import ./geometry { Point, center, degrees_per_twist, pose_of, swept_angle }
+import ./geometry { Frame, Point, center, degrees_per_twist, pose_of, swept_angle }
 import ./rules/hex { Spin }
 import ./rules/shelf { Shelf }
 
-// These are fractions of a twist. The first lets a tap wobble without counting as a drag.
+// A press is no drag until it has gone further than this from where it began, in CSS pixels.
+const tap_slip = 14.0
+
+// These are fractions of a twist. A drag is drawn from the first on, and counts from the second.
 const slack = 0.12
 const enough = 0.45
 
-type Grip { pointer: Int, mug: Int, from: Point, shelf: Shelf, degrees: F64 = 0.0 }
+type Grip {
+  pointer: Int,
+  mug: Int,
+  from: Point,
+  from_on_screen: Point,
+  shelf: Shelf,
+  degrees: F64 = 0.0,
+  is_drag: Bool = false,
+}
 
 var grip: Grip? = none
 
-pub fn grab(pointer: Int, at: Point) {
+pub fn grab(event: PointerEvent, frame: Frame) {
   // A second finger is ignored.
-  if @grip is some(grip) and grip.pointer != pointer and is_current(grip) { return }
+  if @grip is some(grip) and grip.pointer != event.id and is_current(grip) { return }
 
+  at = frame.point_under(event)
   cell = geometry.cell_at(game.shelf.cells, at)
   mug = game.shelf.mugs.find_where(it => cell is some(pressed) and it.covers(pressed))
   game.select(mug)
-  @grip = mug.map(number => Grip { pointer, mug: number, from: at, shelf: game.shelf })
+  @grip = mug.map(number => Grip {
+    pointer: event.id,
+    mug: number,
+    from: at,
+    from_on_screen: on_screen(event),
+    shelf: game.shelf,
+  })
 }
 
-pub fn move(pointer: Int, to: Point) {
-  swing = swing_to(pointer, to) else return
+pub fn move(event: PointerEvent, frame: Frame) {
+  swing = swing_to(event, frame) else return
   if swing.abs() < slack {
     game.stop_aiming()
   } else {
@@ -31,12 +49,12 @@ pub fn move(pointer: Int, to: Point) {
   }
 }
 
-pub fn release(pointer: Int, at: Point) {
-  if swing_to(pointer, at) is some(swing) and swing.abs() >= enough {
+pub fn release(event: PointerEvent, frame: Frame) {
+  if swing_to(event, frame) is some(swing) and swing.abs() >= enough {
     game.twist_selected(spin_of(swing))
   }
 
-  cancel(pointer)
+  cancel(event.id)
 }
 
 pub fn cancel(pointer: Int) {
@@ -49,13 +67,17 @@ pub fn cancel(pointer: Int) {
 fn is_current(held: Grip) -> Bool { game.selected == held.mug and game.shelf == held.shelf }
 
 // Follows a pointer that holds a mug, and returns how many twists clockwise it has dragged it.
-fn swing_to(pointer: Int, to: Point) -> F64? {
+fn swing_to(event: PointerEvent, frame: Frame) -> F64? {
   held = try @grip
-  if held.pointer != pointer or not is_current(held) { return none }
-  degrees = swept_angle(game.shelf.mugs[held.mug], held.from, to, held.degrees)
-  @grip = Grip { ..held, degrees }
-  degrees / degrees_per_twist
+  if held.pointer != event.id or not is_current(held) { return none }
+  degrees =
+    swept_angle(game.shelf.mugs[held.mug], held.from, frame.point_under(event), held.degrees)
+  is_drag = held.is_drag or held.from_on_screen.distance_to(on_screen(event)) > tap_slip
+  @grip = Grip { ..held, degrees, is_drag }
+  if is_drag { degrees / degrees_per_twist } else { 0.0 }
 }
+
+fn on_screen(event: PointerEvent) -> Point { Point { x: event.client_x, y: event.client_y } }
 
 fn spin_of(swing: F64) -> Spin {
   if swing > 0.0 { :clockwise } else { :counterclockwise }

@@ -38,9 +38,9 @@ pub view Kiln() {
       viewBox={@frame.view_box()}
       role="group"
       aria-label="Kiln shelf"
-      on.pointerdown={if event.button == 0 { drag.grab(event.id, @frame.point_under(event)) }}
-      on.pointermove={drag.move(event.id, @frame.point_under(event))}
-      on.pointerup={drag.release(event.id, @frame.point_under(event))}
+      on.pointerdown={if event.button == 0 { drag.grab(event, @frame) }}
+      on.pointermove={drag.move(event, @frame)}
+      on.pointerup={drag.release(event, @frame)}
       on.pointercancel={drag.cancel(event.id)}
     >
       <defs><MugShading/></defs>
