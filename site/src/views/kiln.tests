@@ -1,7 +1,10 @@
 // What a press anywhere on the shelf may do.
 import math { tau }
 import test_tabs { BrowserTab, css, wait }
-import ../helpers { Pointer, choose, hold, lift, marked, message, open_game, pick, twist, twists }
+import ../helpers {
+  Pointer, choose, hold, lift, make_room_by_hints, marked, message, open_game, open_phone, pick,
+  picked, twist, twists,
+}
 import ../rules/levels
 
 with test_tabs
@@ -34,6 +37,32 @@ test "while no mug is picked, a press on any part of one picks it and does nothi
       }
     }
   }
+}
+
+test "on a phone, a tap near a mug's edge picks it, and not its neighbor" {
+  (x, y, mug) = each((156.0, 189.0, 1), (211.0, 229.0, 4))
+  tab = open_phone(390, 844)
+  choose(tab, "18.")
+  hold(tab, :finger, css("html"), [(x, y)])
+  lift(tab, :finger)
+  expect picked(tab) == [mug] and tab.is_focused(css("#mug-{mug}"))
+}
+
+test "on a phone, a tap on a mug that's beside the last one's outline doesn't fire the kiln" {
+  tab = open_phone(320, 640)
+  choose(tab, "18.")
+  make_room_by_hints(tab)
+  press(tab, :finger, -90.0, -70.0)
+  hold(tab, :finger, css("html"), [(177.1, 208.4)])
+  lift(tab, :finger)
+  expect tab.count(css(".stage-cold")) == 1 and picked(tab) == [9]
+}
+
+// The third mug's handle leaves its body between (250, 58) and (250, 115), and is wider than that.
+test "a press on the root of a handle picks its mug, though it's over a neighbor's cell" {
+  tab = open_game()
+  press(tab, each(Pointer.all), 250.0, 54.5)
+  expect picked(tab) == [3]
 }
 
 test "a control on the shelf does nothing unless a press both begins and ends on it" {
