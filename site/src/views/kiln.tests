@@ -1,11 +1,13 @@
 // What a press anywhere on the shelf may do.
 import math { tau }
+import random
 import test_tabs { BrowserTab, css, wait }
 import ../helpers {
-  Pointer, choose, hold, lift, make_room_by_hints, marked, message, open_game, open_phone, pick,
-  picked, twist, twists,
+  Pointer, choose, hold, lift, make_room_by_hints, marked, message, open_game, open_phone, outline,
+  pick, picked, twist, twists,
 }
 import ../rules/levels
+import ../rules/solver
 
 with test_tabs
 
@@ -63,6 +65,33 @@ test "a press on the root of a handle picks its mug, though it's over a neighbor
   tab = open_game()
   press(tab, each(Pointer.all), 250.0, 54.5)
   expect picked(tab) == [3]
+}
+
+test "on a phone, a tap anywhere round a mug's outline picks it and does nothing else" {
+  set_time_limit(120s)
+  (number, has_room) = each((18, false), (5, true))
+  tab = open_phone(320, 640)
+  choose(tab, "{number}.")
+  var shelf = levels.all[number - 1].shelf, rng = random.new(number)
+  if has_room and solver.solve(shelf) is :way(way) {
+    for move in way {
+      twist(tab, move.mug + 1, move.spin.name)
+      _ = shelf.twist(move)
+    }
+  }
+
+  before = twists(tab)
+  for _ in 0..30 {
+    // This is on the bricks, and takes the arrows away.
+    press(tab, :finger, -90.0, -70.0)
+    mug = rng.below(shelf.mugs.size)
+    points = outline(shelf.mugs[mug])
+    (x, y) = points[rng.below(points.size)]
+    press(tab, :finger, x, y)
+    expect tab.count(css("#mug-{mug + 1}[aria-pressed=true]:focus")) == 1
+    expect twists(tab) == before and tab.count(css(".culprit")) == 0
+    expect tab.is_visible(css(".room")) == has_room
+  }
 }
 
 test "a control on the shelf does nothing unless a press both begins and ends on it" {
