@@ -11,7 +11,7 @@ There are eighteen shelves, a new one each day, and a workshop in which to pack 
 
 ## Playing
 
-Drag a mug round to twist it, or pick it and press an arrow. A drag is one twist, however far it goes. A press by finger or mouse is no drag unless it goes more than 14 CSS pixels from where it began. Pointing at an arrow on the shelf shows what it would do. On a keyboard, Tab picks a mug, ← and → twist it, Z undoes, H gives a hint, R restarts and F fires.
+Drag a mug round to twist it, or pick it and press an arrow. A tap on any part of a mug picks it, unless an arrow takes the press, and an arrow reaches a little beyond its face. A drag is one twist, however far it goes. A press by finger or mouse is no drag unless it goes more than 14 CSS pixels from where it began. Pointing at an arrow on the shelf shows what it would do. On a keyboard, Tab picks a mug, ← and → twist it, Z undoes, H gives a hint, R restarts and F fires.
 
 Par is the fewest twists that make room. Matching it without a hint earns three stars, coming within two earns two, and any firing earns one. Jams and undone twists aren't counted, and Undo goes back up to 1,000 twists. Undo doesn't take back a hint, but Restart does, and being told of a dead end costs nothing.
 
@@ -144,7 +144,7 @@ Apart from copying a link and catching up, that list covers only what each step 
 - That each change to a round is stored, that the right one is resumed, and which shelf a visit opens. Two tabs that play at random are compared with a plain model, which has one round for each shelf. test/back_button.mjs tries Back and Forward on the built site, in a Chromium that brings back the page that was left.
 - The workshop's Clear, Undo and kept draft, names, following and copying a link, and the dresser's handmade list, including two tabs, spoiled data and a browser that won't store or copy.
 - When a fired shelf offers its two buttons, and what they give. Sixteen numbered shelves and all of 2027's daily ones have a copy that plays with the same par, and shelves 13 and 15 have none.
-- That a tap only picks a mug, even if it slips, that a drag twists the way that it went, that no message moves the shelf, and that leaving the window changes nothing.
+- That a tap picks the mug that it's on and does nothing else, even if it slips. Touch is only emulated. Also that a drag twists the way that it went, that no message moves the shelf, and that leaving the window changes nothing.
 - That the page records a hint when it shows one, and saves the right stars under the right name. The claims about its vars, in game.stet, are checked after each event of a test, and not in a release.
 - That a hint never gives up on a numbered shelf. Every position of sixteen shelves is tried. Shelves 16 and 17 have tens of millions, so they get random play.
 - That the search gets through 4,096 arrangements, and gives up on 8,192. Its limit is 5,000. No numbered shelf is known to need more than about 200, and a hunt through handmade ones found none that starts out needing 1,000. So the words for giving up, and for a shelf that's too tangled, are tested apart from the page.

@@ -1,4 +1,5 @@
 // Twisting a mug by dragging it round. Nothing is twisted until it's let go.
+import page
 import ./game
 import ./geometry { Frame, Point, center, degrees_per_twist, pose_of, swept_angle }
 import ./rules/hex { Spin }
@@ -23,25 +24,28 @@ type Grip {
 
 var grip: Grip? = none
 
-pub fn grab(event: PointerEvent, frame: Frame) {
+// True from when a press picks a mug until its click. The browser may give a tap's focus and click
+// to a neighbor that's only near the finger, and they mustn't pick that one instead.
+pub var has_picked = false
+
+pub fn grab(event: PointerEvent) {
   // A second finger is ignored.
   if @grip is some(grip) and grip.pointer != event.id and is_current(grip) { return }
 
-  at = frame.point_under(event)
-  cell = geometry.cell_at(game.shelf.cells, at)
-  mug = game.shelf.mugs.find_where(it => cell is some(pressed) and it.covers(pressed))
+  mug = mug_under(event)
   game.select(mug)
+  @has_picked = mug is not none
   @grip = mug.map(number => Grip {
     pointer: event.id,
     mug: number,
-    from: at,
+    from: on_shelf(event),
     from_on_screen: on_screen(event),
     shelf: game.shelf,
   })
 }
 
-pub fn move(event: PointerEvent, frame: Frame) {
-  swing = swing_to(event, frame) else return
+pub fn move(event: PointerEvent) {
+  swing = swing_to(event) else return
   if swing.abs() < slack {
     game.stop_aiming()
   } else {
@@ -49,8 +53,8 @@ pub fn move(event: PointerEvent, frame: Frame) {
   }
 }
 
-pub fn release(event: PointerEvent, frame: Frame) {
-  if swing_to(event, frame) is some(swing) and swing.abs() >= enough {
+pub fn release(event: PointerEvent) {
+  if swing_to(event) is some(swing) and swing.abs() >= enough {
     game.twist_selected(spin_of(swing))
   }
 
@@ -63,18 +67,35 @@ pub fn cancel(pointer: Int) {
   game.stop_aiming()
 }
 
+pub fn focus_the_pick(mouse_down: PointerEvent) {
+  if @has_picked and game.selected is some(mug) {
+    mouse_down.prevent_default()
+    Window.focus("mug-{mug + 1}")
+  }
+}
+
+pub fn end_press() { @has_picked = false }
+
 // A key can change the shelf or the selection in the middle of a drag, which ends it.
 fn is_current(held: Grip) -> Bool { game.selected == held.mug and game.shelf == held.shelf }
 
 // Follows a pointer that holds a mug, and returns how many twists clockwise it has dragged it.
-fn swing_to(event: PointerEvent, frame: Frame) -> F64? {
+fn swing_to(event: PointerEvent) -> F64? {
   held = try @grip
   if held.pointer != event.id or not is_current(held) { return none }
-  degrees =
-    swept_angle(game.shelf.mugs[held.mug], held.from, frame.point_under(event), held.degrees)
+  degrees = swept_angle(game.shelf.mugs[held.mug], held.from, on_shelf(event), held.degrees)
   is_drag = held.is_drag or held.from_on_screen.distance_to(on_screen(event)) > tap_slip
   @grip = Grip { ..held, degrees, is_drag }
   if is_drag { degrees / degrees_per_twist } else { 0.0 }
+}
+
+// This goes by where the pointer is. The event's target is no guide, since a browser may send a
+// finger's events to anything that's near it.
+pub fn mug_under(event: PointerEvent) -> Int? { geometry.mug_at(game.shelf, on_shelf(event)) }
+
+fn on_shelf(event: PointerEvent) -> Point {
+  svg = page.rect("#shelf") else panic("a pointer is on the shelf")
+  Frame.around(game.shelf.cells).point_under(svg, on_screen(event))
 }
 
 fn on_screen(event: PointerEvent) -> Point { Point { x: event.client_x, y: event.client_y } }

@@ -1,13 +1,19 @@
 // Where things are in the drawing, in which neighboring cells are 100 units apart.
 import math { tau }
+import page { Rect }
 import ./rules/hex { Cell }
 import ./rules/mug { Motion, Mug }
+import ./rules/shelf { Shelf }
 
 const cell_width = 100.0
 const row_height = 86.6
 const cell_radius = 57.7
 const shortest_lever = 32.0
 const margin = 100.0
+
+// A handle's root is wider than the side of the cell that it crosses. It's all within this distance
+// of that side's middle, and no other mug is.
+const root_radius = 37.5
 
 // Without this, the mugs on a small shelf would be drawn as large as plates.
 const narrowest_frame = 560.0
@@ -72,16 +78,29 @@ pub fn Frame.view_box(self) -> Text {
   "{@middle.x - @width / 2.0} {@middle.y - @height / 2.0} {@width} {@height}"
 }
 
-// The point that's under the pointer, in an <svg> that fits this frame in its middle.
-pub fn Frame.point_under(self, event: PointerEvent) -> Point {
-  scale = max(@width / event.width, @height / event.height)
+// The point that's under one on the screen, in an <svg> that fits this frame in its middle.
+pub fn Frame.point_under(self, svg: Rect, on_screen: Point) -> Point {
+  scale = max(@width / svg.width, @height / svg.height)
   Point {
-    x: @middle.x + (event.x - event.width / 2.0) * scale,
-    y: @middle.y + (event.y - event.height / 2.0) * scale,
+    x: @middle.x + (on_screen.x - svg.x - svg.width / 2.0) * scale,
+    y: @middle.y + (on_screen.y - svg.y - svg.height / 2.0) * scale,
   }
 }
 
-pub fn cell_at(cells: [Cell], point: Point) -> Cell? {
+// The mug that's drawn at a point, or else the one whose cell it's in.
+pub fn mug_at(shelf: Shelf, point: Point) -> Int? {
+  rooted = shelf.mugs.find_where(mug => {
+    (body, handle) = (center(mug.body), center(mug.handle()))
+    root = Point { x: (body.x + handle.x) / 2.0, y: (body.y + handle.y) / 2.0 }
+    root.distance_to(point) <= root_radius
+  })
+
+  if rooted is not none { return rooted }
+  cell = try cell_at(shelf.cells, point)
+  shelf.mugs.find_where(mug => mug.covers(cell))
+}
+
+fn cell_at(cells: [Cell], point: Point) -> Cell? {
   near = cells.filter(cell => center(cell).distance_to(point) <= cell_radius)
   try near.min_by(cell => center(cell).distance_to(point))
 }

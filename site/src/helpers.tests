@@ -130,8 +130,8 @@ pub fn places(shelf: Shelf) -> List<Text> {
   })
 }
 
-// Points just inside a mug's outline, all round its body and along both sides of its handle. They're
-// worked out from top_mug.stet's shapes, without geometry.stet.
+// Points just inside a mug's outline, all round its body and along both sides of its handle.
+// They're worked out from top_mug.stet's shapes, without geometry.stet.
 pub fn outline(mug: Mug) -> List<(F64, F64)> {
   var points = List.filled_by(24, i => {
     angle = F64(i) * tau / 24.0
@@ -149,10 +149,12 @@ pub fn outline(mug: Mug) -> List<(F64, F64)> {
   }
 
   angle = F64(Int(mug.facing)) * tau / 6.0
-  points.map(((x, y)) => (
-    F64(mug.body.column) * 50.0 + x * angle.cos() - y * angle.sin(),
-    F64(mug.body.row) * 86.6 + x * angle.sin() + y * angle.cos(),
-  ))
+  points.map(
+    ((x, y)) => (
+      F64(mug.body.column) * 50.0 + x * angle.cos() - y * angle.sin(),
+      F64(mug.body.row) * 86.6 + x * angle.sin() + y * angle.cos(),
+    )
+  )
 }
 
 // Half of a handle's curve, from the body at 0 to the tip at 1.

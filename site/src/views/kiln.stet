@@ -30,7 +30,12 @@ live poses: List<Pose> = List.filled_by(game.shelf.mugs.size, number => {
 pub view Kiln() {
   live frame = Frame.around(game.shelf.cells)
 
-  <div class="kiln stage-{firing.stage.name}">
+  <div
+    class="kiln stage-{firing.stage.name}"
+    role="presentation"
+    on.mousedown={drag.focus_the_pick(event)}
+    on.click={drag.end_press()}
+  >
     <div class="fire"></div>
     <svg
       key={game.level.id.saved_name()}
@@ -38,9 +43,9 @@ pub view Kiln() {
       viewBox={@frame.view_box()}
       role="group"
       aria-label="Kiln shelf"
-      on.pointerdown={if event.button == 0 { drag.grab(event, @frame) }}
-      on.pointermove={drag.move(event, @frame)}
-      on.pointerup={drag.release(event, @frame)}
+      on.pointerdown={if event.button == 0 { drag.grab(event) }}
+      on.pointermove={drag.move(event)}
+      on.pointerup={drag.release(event)}
       on.pointercancel={drag.cancel(event.id)}
     >
       <defs><MugShading/></defs>

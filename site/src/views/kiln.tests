@@ -94,6 +94,13 @@ test "on a phone, a tap anywhere round a mug's outline picks it and does nothing
   }
 }
 
+test "a click that comes with no press, as a screen reader's may, picks its mug" {
+  tab = open_game()
+  press(tab, each(Pointer.all), 300.0, 87.0)
+  tab.fire_event(css("#mug-2"), "click")
+  expect picked(tab) == [2]
+}
+
 test "a control on the shelf does nothing unless a press both begins and ends on it" {
   control = css(each(".knob-clockwise", ".knob-counterclockwise", ".room circle"))
   (from, to) = each((control, css("h1")), (css("h1"), control))

@@ -1,4 +1,5 @@
 // One mug on the shelf, which can be picked, and glides to wherever it should be.
+import ../drag
 import ../firing { Stage }
 import ../game
 import ../geometry { Pose }
@@ -43,7 +44,7 @@ pub view Piece(number: Int, mug: Mug, target: Pose) {
     aria-pressed={game.selected == number}
     on.blur={note_blur(number)}
     on.focus={pick_by_focus(number)}
-    on.click={game.select(number)}
+    on.click={if not drag.has_picked { game.select(number) }}
     on.keydown.enter={game.select(number)}
     on.keydown.space.prevent={game.select(number)}
   >

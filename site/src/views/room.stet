@@ -10,7 +10,7 @@ pub view Room(mug: Mug) {
   pose = pose_of(mug)
 
   <g class="room" transform={pose.at.translation()}>
-    <Pressable on.press={game.load()}>
+    <Pressable yields_to_mugs={true} on.press={game.load()}>
       <g transform={pose.rotation()}>
         <rect class="reach" x="-45" y="-40" width="180" height="80"/>
         <path class="handle" d={handle_path}/>
