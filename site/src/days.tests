@@ -1,7 +1,14 @@
 // The dresser's days, as the date changes.
 import clock { FakeClock }
-import test_tabs { BrowserTab, css, wait }
+import json
+import random
+import test_tabs { BrowserTab, css, open_blank_tab, wait }
+import time
 import ./helpers { choose, fire, follow_hint, make_room_by_hints, open_game, title, twists }
+import ./rules/daily
+import ./rules/progress { Progress }
+import ./rules/round { Round }
+import ./rules/solver
 
 // The clock starts at 23:50 on 2027-01-08.
 with test_tabs, Clock = FakeClock { ms: 1_799_452_200_000 }
@@ -49,4 +56,58 @@ test "a daily round goes on past midnight, and its stars go to its own date" {
   make_room_by_hints(tab)
   fire(tab)
   expect tab.stored(:local, "progress") == `{"best":{"2027-01-08":2}}`
+}
+
+// These differ from one day to the next, so a day that shows its neighbor's is noticed.
+fn stars_on(date: Date) -> Int { date.day % 4 }
+
+fn twists_on(date: Date) -> Int { date.day % 3 }
+
+fn store_january(tab: BrowserTab) {
+  var results = Progress {}
+  for day in 1..=20 {
+    date = Date.parse("2027-01-{day.zero_pad(2)}") else panic("it's a date")
+    if stars_on(date) > 0 { results.record("{date}", stars_on(date)) }
+    var played = Round(daily.level(date).shelf)
+    for _ in 0..twists_on(date) { _ = played.twist(solver.next_shelves(played.now.shelf)[0].0) }
+    tab.store(:local, "round/{date}", json.encode(played.kept()))
+  }
+
+  tab.store(:local, "progress", json.encode(results))
+}
+
+fn labels_on(today: Date) -> List<Text> {
+  names = ["Today", "Yesterday", "2 days ago", "3 days ago", "4 days ago", "5 days ago"]
+  List.filled_by(6, ago => {
+    date = today.plus_days(-ago) else panic("it's a date")
+    kept = ["", ", 1 twist kept", ", 2 twists kept"][twists_on(date)]
+    "{names[ago]}, {stars_on(date)} of 3 stars{kept}"
+  })
+}
+
+test "however time passes, an open dresser has the player's own days, each with its own results" {
+  set_time_limit(120s)
+  (zone, offset) = each(("Asia/Kolkata", 330m), ("Pacific/Pago_Pago", -11h))
+  tab = open_blank_tab()
+  tab.set_time_zone(zone)
+  store_january(tab)
+  tab.visit("/")
+  tab.click("Shelves")
+  var rng = random.new(zone.size)
+  for _ in 0..6 {
+    to_midnight = 24h - Duration.from_ms((Clock.now() + offset).ms() % 24h.ms())
+    if rng.below(2) == 0 {
+      // A tab that's come back to is right at once, on either side of midnight.
+      tab.hide()
+      wait(to_midnight + [-2s, 1s, 30h][rng.below(3)])
+      tab.show()
+    } else {
+      wait(to_midnight + 59s)
+    }
+
+    expect day_labels(tab) == labels_on(time.date(Clock.now() + offset))
+  }
+
+  tab.click(day_labels(tab)[0])
+  expect title(tab) == "Shelf for {time.date(Clock.now() + offset)}"
 }
