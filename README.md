@@ -20,6 +20,7 @@ The browser keeps your best stars, and each shelf's half-played round: its mugs,
 - Choosing a shelf resumes it, even if it's the open one. The dresser marks those that have twists kept.
 - A visit opens the shelf that was last open, with nothing picked or marked. If that round was fired, or its day has left the dresser, it opens the first shelf that you haven't fired.
 - Firing and Restart drop that shelf's round alone.
+- When your date changes, an open dresser's six days move on, each with its own stars and kept twists. That happens as soon as you come back to the tab, and within a minute if it's in view. A daily round that's in the kiln goes on, and its stars go to its own date.
 - After Back or Forward, the shelf that shows has its latest kept round. If that has changed meanwhile, nothing is picked or marked. A round that was fired or restarted meanwhile doesn't come back, and a shelf that was left fired stays so unless it has a new round.
 - A second tab catches up in the same way, as soon as the other makes a change. The shelf that was last open is the one last chosen or changed in either.
 - A kept round that can't be read, or that the rules don't allow, is dropped. The stars and other rounds stay.
@@ -149,6 +150,7 @@ Apart from copying a link and catching up, that list covers only what each step 
 - That a hint never gives up on a numbered shelf. Every position of sixteen shelves is tried. Shelves 16 and 17 have tens of millions, so they get random play.
 - That the search gets through 4,096 arrangements, and gives up on 8,192. Its limit is 5,000. No numbered shelf is known to need more than about 200, and a hunt through handmade ones found none that starts out needing 1,000. So the words for giving up, and for a shelf that's too tangled, are tested apart from the page.
 - That each of the eighteen shelves starts with no room, and has the par that the search finds.
+- That an open dresser follows the player's date, in view or not, in three time zones.
 - That the daily shelves haven't changed: all of 2027's, one in 2028, and one as the page draws it in two time zones.
 
 Some proved rules are tested against plain models too: pushes against torques in the plane, twists on random shelves both with and without an edge in reach, a round against a list of its shelves, the search against a trial of every run of twists, and a copy's place against distances in the plane.

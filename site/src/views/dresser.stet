@@ -1,6 +1,7 @@
 // The dresser, which has the last mug from each shelf, and from which a shelf is chosen.
 import icons { Icon }
 import storage
+import tab
 import ../days
 import ../game
 import ../glazes
@@ -15,6 +16,16 @@ pub view Dresser(on.choose: Level) {
 
   live earned = levels.all.map(level => saved.progress.stars_on(level.id))
 
+  // This doesn't sleep until midnight, since the device may sleep too, or change its clock or zone.
+  task follow_the_date {
+    run while tab.visible
+
+    loop {
+      @dates = days.offered()
+      await sleep(20s)
+    }
+  }
+
   <p id="totals">
     "{@earned.count(stars => stars > 0)} of {@earned.size} shelves fired, "
     "with {@earned.sum()} of {@earned.size * 3} stars."
@@ -26,7 +37,7 @@ pub view Dresser(on.choose: Level) {
   </div>
   <h3>"Daily firings"</h3>
   <div class="dresser">
-    for ago, date in @dates key ago {
+    for ago, date in @dates key date.day_number() {
       <Nook id={:daily(date)} label={day_label(ago)} on.choose={on.choose(daily.level(date))}/>
     }
   </div>
