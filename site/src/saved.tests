@@ -80,6 +80,26 @@ test "a save that makes no sense is set aside" {
   expect totals(tab) == "0 of 18 shelves fired, with 0 of 54 stars."
 }
 
+test "a result that isn't 1, 2 or 3 stars is dropped alone, and the rest outlast a firing" {
+  tab = open_with(`{"best":{"1":3,"2":3,"3":` + each("4", "0", "2.5", `"x"`, "null") + "}}")
+  expect tab.texts(css(".kicker")) == ["Shelf 3"]
+  expect totals(tab) == "2 of 18 shelves fired, with 6 of 54 stars."
+  choose(tab, "4.")
+  for mug in [1, 3] { twist(tab, mug, "counterclockwise") }
+  fire(tab)
+  tab.reload()
+  expect totals(tab) == "3 of 18 shelves fired, with 9 of 54 stars."
+}
+
+test "saved stars that can't be read at all are set aside by the next firing" {
+  saved = each("nonsense", "[3]", `{"best":[3]}`, `{"best":{"2":3,"3":`)
+  tab = open_with(saved)
+  twist(tab, 3, "counterclockwise")
+  fire(tab)
+  expect tab.stored(:local, "progress") == `{"best":{"1":3}}`
+  expect tab.stored(:local, "progress.unread") == saved
+}
+
 test "the shortcuts are off while the dresser is open" {
   tab = open_game()
   twist(tab, 3, "counterclockwise")
