@@ -1,3 +1,4 @@
+import json
 import test_tabs { BrowserTab, css, open_blank_tab, wait }
 import ./helpers { all_drawn, choose, fire, follow_hint, open_game, places, twist }
 import ./rules/picture { shelf_of }
@@ -89,6 +90,31 @@ test "a result that isn't 1, 2 or 3 stars is dropped alone, and the rest outlast
   fire(tab)
   tab.reload()
   expect totals(tab) == "3 of 18 shelves fired, with 9 of 54 stars."
+}
+
+type Entry = good(Stars) | spoiled(json.Sample)
+
+test "whatever is saved beside a good result, it shows and outlasts a firing" (entries: [Entry]) {
+  // Shelf 1 is left unfired, so that the visit opens it.
+  var members = List<Text>(), good = Map<Text, Int>()
+  for i, entry in entries[..min(entries.size, 17)] {
+    text = match entry {
+      :good(stars) => "{stars}"
+      :spoiled(sample) => sample.tree().json()
+    }
+
+    members.push("\"{i + 2}\":{text}")
+    for stars in 1..=3 {
+      if text.to_float() == F64(stars) { good["{i + 2}"] = stars }
+    }
+  }
+
+  tab = open_with(`{"best":{` + members.join(",") + "}}")
+  expect totals(tab) == "{good.size} of 18 shelves fired, with {good.values().sum()} of 54 stars."
+  twist(tab, 3, "counterclockwise")
+  tab.click("Add it and fire")
+  good["1"] = 3
+  expect tab.stored(:local, "progress") == `{"best":` + json.encode(good) + "}"
 }
 
 test "saved stars that can't be read at all are set aside by the next firing" {
