@@ -24,6 +24,7 @@ The browser keeps your best stars, and each shelf's half-played round: its mugs,
 - After Back or Forward, the shelf that shows has its latest kept round. If that has changed meanwhile, nothing is picked or marked. A round that was fired or restarted meanwhile doesn't come back, and a shelf that was left fired stays so unless it has a new round.
 - A second tab catches up in the same way, as soon as the other makes a change. The shelf that was last open is the one last chosen or changed in either.
 - A kept round that can't be read, or that the rules don't allow, is dropped. The stars and other rounds stay.
+- A saved result that isn't 1, 2 or 3 stars is dropped alone too. If the saved stars can't be read at all, none show, and the next firing sets their text aside under `progress.unread`.
 - If the browser won't store a round, the page says so, and holds it until the page is closed, or another page changes that shelf's kept round.
 
 A screen reader is told the number of the mug that a jam marks or a hint rings, and the row and column of each mug's body and each free cell. Rows count from 1 at the top. Columns count half cells from 1 at the shelf's leftmost cell, so neighbors in a row are two apart.
@@ -143,6 +144,7 @@ Apart from copying a link and catching up, that list covers only what each step 
 - All that the page draws and says, and its mouse, touch and keys. Each kind of jam has its words and its mark read back. One test twists every mug of the eighteen shelves both ways, and compares the page with the rules, including each jam's mark, its words, where it crosses the edge and what a screen reader is told. Another plays them all by their hints. The labels and the live message are read back, but no real screen reader has been tried.
 - That nothing needs a scroll or covers anything else, before and after firing, at sixteen sizes. The workshop is tried at those too, and a handmade shelf with a wide name at fourteen. Shelves 13 and 18 and a daily one are tried at three as they fire. The smallest are 568 by 320 sideways and 320 by 640 upright.
 - That each change to a round is stored, that the right one is resumed, and which shelf a visit opens. Two tabs that play at random are compared with a plain model, which has one round for each shelf. test/back_button.mjs tries Back and Forward on the built site, in a Chromium that brings back the page that was left.
+- That a spoiled result costs no other shelf its stars, with any JSON value in its place.
 - The workshop's Clear, Undo and kept draft, names, following and copying a link, and the dresser's handmade list, including two tabs, spoiled data and a browser that won't store or copy.
 - When a fired shelf offers its two buttons, and what they give. Sixteen numbered shelves and all of 2027's daily ones have a copy that plays with the same par, and shelves 13 and 15 have none.
 - That a tap picks the mug that it's on and does nothing else, even if it slips. Touch is only emulated. Also that a drag twists the way that it went, that no message moves the shelf, and that leaving the window changes nothing.

@@ -25,7 +25,7 @@ data Unsaved { text: Text?, in_place_of: Text? }
 
 pub const shelf_prefix = "handmade/"
 
-live progress_slot = storage.slot("progress", Progress {})
+live progress_slot = storage.slot("progress", Progress {}, from_text: progress.read)
 live sound_slot = storage.slot("sound", true)
 
 // These are by key. Each lasts until the page is closed, or another page changes that key.

@@ -6,6 +6,20 @@ import ./round { Stars }
 pub data Progress { best: Map<Text, Stars> = Map() }
 Progress is Json
 
+// Reads each result by itself, so that a spoiled one is dropped alone. It's none if the text can't
+// be read at all.
+pub fn read(text: Str) -> Progress? {
+  lenient = json.Options { allow_duplicates: true, keep_deeper_raw: true }
+  saved = json.parse_with(text, lenient) catch _ { return none }
+  results = saved.at("best").as_object() else return json.try_decode<Progress>(text)
+  var best = Map<Text, Stars>()
+  for result in results {
+    if json.try_decode<Stars>(result.value.json()) is some(stars) { best[result.name] = stars }
+  }
+
+  Progress { best }
+}
+
 // It's 0 for a shelf that hasn't been fired.
 pub fn Progress.stars(self, saved_name: Str) -> Int {
   if @best.get(saved_name) is some(stars) { stars } else { 0 }
