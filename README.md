@@ -19,7 +19,7 @@ The browser keeps your best stars, and each shelf's half-played round: its mugs,
 
 - Choosing a shelf resumes it, even if it's the open one. The dresser marks those that have twists kept.
 - A visit opens the shelf that was last open, with nothing picked or marked. If that round was fired, or its day has left the dresser, it opens the first shelf that you haven't fired.
-- Firing and Restart drop that shelf's round alone.
+- Firing and Restart drop that shelf's round alone. Restart has no Undo.
 - When your date changes, an open dresser's six days move on, each with its own stars and kept twists. That happens as soon as you come back to the tab, and within a minute if it's in view. A daily round that's in the kiln goes on, and its stars go to its own date.
 - After Back or Forward, the shelf that shows has its latest kept round. If that has changed meanwhile, nothing is picked or marked. A round that was fired or restarted meanwhile doesn't come back, and a shelf that was left fired stays so unless it has a new round.
 - A second tab catches up in the same way, as soon as the other makes a change. The shelf that was last open is the one last chosen or changed in either.
@@ -43,6 +43,7 @@ After each edit the workshop gives the par, or says that there's room already, t
 
 - The draft and its name outlast a reload, but what Undo can take back doesn't. A visit always starts at the kiln.
 - Clear and Undo leave the name alone, except that undoing "Edit a copy" brings back the name that it replaced.
+- "Edit a copy" replaces the draft without asking, and only the workshop's Undo brings the old one back. So it's gone for good after a reload, or another tab's change to the draft.
 - Tabs share one draft. Another tab's change shows at once, and leaves nothing to undo.
 
 ## Handmade shelves
@@ -53,12 +54,12 @@ A link is the page's address with `?shelf=CODE&name=NAME`. The code gives the he
 - The same code is the same shelf, under the name that it was last opened with. It has its own stars and round, even if a numbered shelf has the same mugs.
 - It plays like any other. Its mugs are numbered in reading order, and its rows and columns count from its own top row and leftmost cell. "Edit a copy" puts its starting arrangement and its name in the workshop.
 - The dresser lists each one that was opened for play, last added first, and leaves them out of its totals. Opening one again doesn't move it.
-- Remove drops a shelf and its round, and keeps its stars for when it's opened again. Removing the open one opens the first unfired shelf. Another tab that has it open goes back to its start. It can play on, which keeps a new round but doesn't put the shelf back in the dresser.
+- Remove drops a shelf and its round, with no Undo, and keeps its stars for when it's opened again. Removing the open one opens the first unfired shelf. Another tab that has it open goes back to its start. It can play on, which keeps a new round but doesn't put the shelf back in the dresser.
 - Two tabs keep each other's additions. A stored shelf that can't be read, or has no par, is dropped alone. If the browser won't store a shelf, the page says so, and holds it until the page is closed.
 
 ## Passing on a fired shelf
 
-**Open question for the owner:** shelves 13 and 15 don't fit in the hexagon, so no draft or ordinary link can hold them. Cropping one would send a different puzzle, so for now those two offer neither button, and say why once they're fired. Should links and the workshop grow to hold them?
+Shelves 13 and 15 don't fit in the hexagon, so no draft or link can hold them. They offer no link or copy, and say why once they're fired.
 
 Any other numbered or daily shelf offers "Copy link" and "Edit a copy" in place of its note, from when the last mug is added until that round is left, or the shelf is played again in any tab. A visit to the workshop doesn't leave the round.
 

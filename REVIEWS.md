@@ -1,5 +1,7 @@
 # Reviews
 
+The bugs below have since been fixed, and the owner has settled the questions. README.md says what holds today.
+
 ## 2027-01-09, second review, at commit 185da62
 
 This one looked where the review below didn't: at touch, the calendar and the browser's settings. Three bugs were found, and none loses anything that's saved. The Back button's bug, below, is still there. Touch was emulated in Chromium, and no real phone was tried. Points are in CSS pixels from the page's top left, and each case starts with nothing stored.
