@@ -145,10 +145,11 @@ Apart from copying a link and catching up, that list covers only what each step 
 - All that the page draws and says, and its mouse, touch and keys. Each kind of jam has its words and its mark read back. One test twists every mug of the eighteen shelves both ways, and compares the page with the rules, including each jam's mark, its words, where it crosses the edge and what a screen reader is told. Another plays them all by their hints. The labels and the live message are read back, but no real screen reader has been tried.
 - That nothing needs a scroll or covers anything else, before and after firing, at sixteen sizes. The workshop is tried at those too, and a handmade shelf with a wide name at fourteen. Shelves 13 and 18 and a daily one are tried at three as they fire. The smallest are 568 by 320 sideways and 320 by 640 upright.
 - That each change to a round is stored, that the right one is resumed, and which shelf a visit opens. Two tabs that play at random are compared with a plain model, which has one round for each shelf. test/back_button.mjs tries Back and Forward on the built site, in a Chromium that brings back the page that was left.
-- That a spoiled result costs no other shelf its stars, with any JSON value in its place.
+- That a spoiled result costs no other shelf its stars, with random JSON values in its place.
 - The workshop's Clear, Undo and kept draft, names, following and copying a link, and the dresser's handmade list, including two tabs, spoiled data and a browser that won't store or copy.
 - When a fired shelf offers its two buttons, and what they give. Sixteen numbered shelves and all of 2027's daily ones have a copy that plays with the same par, and shelves 13 and 15 have none.
-- That a tap picks the mug that it's on and does nothing else, even if it slips. Touch is only emulated. Also that a drag twists the way that it went, that no message moves the shelf, and that leaving the window changes nothing.
+- That a tap picks the mug that it's on and does nothing else, even if it slips. Taps are drawn at random on a few screens, and touch is only emulated.
+- That a drag twists the way that it went, that no message moves the shelf, and that leaving the window changes nothing.
 - That the page records a hint when it shows one, and saves the right stars under the right name. The claims about its vars, in game.stet, are checked after each event of a test, and not in a release.
 - That a hint never gives up on a numbered shelf. Every position of sixteen shelves is tried. Shelves 16 and 17 have tens of millions, so they get random play.
 - That the search gets through 4,096 arrangements, and gives up on 8,192. Its limit is 5,000. No numbered shelf is known to need more than about 200, and a hunt through handmade ones found none that starts out needing 1,000. So the words for giving up, and for a shelf that's too tangled, are tested apart from the page.
