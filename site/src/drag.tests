@@ -42,6 +42,17 @@ test "a short drag springs back" {
   expect drawn(tab, 3) == untwisted and twists(tab) == "0"
 }
 
+test "a drag of 25 degrees twists nothing, and one of 29 does" {
+  (degrees, count) = each((25.0, "0"), (29.0, "1"))
+  angle = (180.0 - degrees) * tau / 360.0
+  tab = open_game()
+  tab.resize(1280, 800)
+  end = (300.0 + 100.0 * angle.cos(), 86.6 + 100.0 * angle.sin())
+  hold(tab, :mouse, board, [(200.0, 86.6), end])
+  lift(tab, :mouse)
+  expect twists(tab) == count
+}
+
 test "a drag into a jam gives a little, and is refused" {
   tab = open_game()
   pull_handle(tab, 250.0, 0.0)

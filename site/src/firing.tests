@@ -32,6 +32,18 @@ test "the last mug goes where its outline was, and the shelf heats and then show
   expect tab.name_of(css(".outcome .stars")) == "3 of 3 stars"
 }
 
+test "the temperature starts at 20 °C, and the highest that it shows is 1240 °C" {
+  tab = open_with_room()
+  tab.click("Add it and fire")
+  var shown = List<Int>()
+  while tab.texts(css("#temperature")) is [reading] {
+    shown.push(reading.strip_suffix(" °C")?.to_int() else panic("it's in degrees"))
+    wait(25ms)
+  }
+
+  expect shown[0] == 20 and shown.max() == 1240
+}
+
 test "pressing the outline adds the last mug too" {
   tab = open_with_room()
   tab.click(css(".room circle"))

@@ -1,7 +1,7 @@
 import test_tabs { BrowserTab, css }
 import ./helpers {
   all_drawn, choose, crossing, fire, follow_hint, heard, is_warning_on_top, marked, message,
-  open_game, pick, places, twist, twists,
+  open_game, pick, picked, places, twist, twists,
 }
 import ./rules/hex { Direction }
 import ./rules/shelf { Shelf }
@@ -48,13 +48,13 @@ test "a hint goes when another mug is picked" {
   expect tab.count(css(".hinted")) == 0
 }
 
-test "Enter picks the focused mug again after a hint has picked another" {
+test "Enter or Space picks the focused mug again after a hint has picked another" {
   tab = open_game()
   pick(tab, 2)
   tab.press("h")
-  expect tab.attribute(css("#mug-2"), "aria-pressed") == "false"
-  tab.press("enter")
-  expect tab.attribute(css("#mug-2"), "aria-pressed") == "true"
+  expect picked(tab) == [3]
+  tab.press(each("enter", "space"))
+  expect picked(tab) == [2] and message(tab) == "Press an arrow, or drag the handle round."
 }
 
 // A browser sends these to the focused element when its window is left and come back to, and a
@@ -80,9 +80,9 @@ test "leaving the window and coming back changes nothing, whichever mug has the 
   tab.set_frame_rate(4)
   pick(tab, each(1..=4))
   for _ in 0..2 { tab.press(each("h", "right", "z")) }
-  (screen, picked) = (tab.screen(), tab.name_of(css(".piece[aria-pressed=true]")))
+  (screen, ringed) = (tab.screen(), tab.name_of(css(".piece[aria-pressed=true]")))
   go_away_and_return(tab)
-  expect tab.screen() == screen and tab.name_of(css(".piece[aria-pressed=true]")) == picked
+  expect tab.screen() == screen and tab.name_of(css(".piece[aria-pressed=true]")) == ringed
 }
 
 test "a mug that lost the focus to something in the page is picked when it gets it back" {

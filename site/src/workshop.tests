@@ -80,6 +80,17 @@ test "a copy of the ring is edited, sent and played" {
   expect handmade_labels(tab) == ["Easy, 0 of 3 stars", "Ring, 0 of 3 stars"]
 }
 
+test "a full shelf keeps its par when packing is refused, and is played under the default name" {
+  tab = open_game()
+  open_link(tab, ring, "Ring")
+  for button in ["Edit a copy", "Pack the rest"] { tab.click(button) }
+  expect refusal(tab) == "There's no room for another mug." and worth(tab) == "Par 3."
+  tab.type("Name", "   ")
+  tab.click("Play it")
+  expect shelf_name(tab) == "Handmade Shelf"
+  expect handmade_labels(tab) == ["Handmade Shelf, 0 of 3 stars"]
+}
+
 test "Edit a copy takes the starting arrangement, and Undo brings back the draft and its name" {
   tab = open_game()
   open_link(tab, ring, "Ring")

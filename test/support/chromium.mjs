@@ -1,5 +1,5 @@
-// Drives the built site in Chromium as a player has it. Stet's test tabs load a page again on Back,
-// where this one brings back the page that was left.
+// Drives the built site in Chromium as a player has it, for what Stet's test tabs can't do. They
+// load a page again on Back, and drag with only the mouse's main button.
 import { spawn } from "node:child_process"
 import { once } from "node:events"
 import { mkdtemp, readFile, rm } from "node:fs/promises"
@@ -88,11 +88,19 @@ class Tab {
   async press(key) {
     for (const type of ["keyDown", "keyUp"]) await this.send("Input.dispatchKeyEvent", { type, key })
   }
+
+  // Drags with the "left", "middle" or "right" button, between two points of an <svg>'s drawing.
+  async drag(button, svg, from, to) {
+    for (const [type, point] of [["mousePressed", from], ["mouseMoved", to], ["mouseReleased", to]]) {
+      const { x, y } = await this.ask(`new DOMPoint(${point}).matrixTransform(${find(svg)}.getScreenCTM()).toJSON()`)
+      await this.send("Input.dispatchMouseEvent", { type, x, y, button, clickCount: 1 })
+    }
+  }
 }
 
 export function find(selector) { return `document.querySelector(${JSON.stringify(selector)})` }
 
-// Runs each case in a tab of its own, with nothing stored.
+// Runs each case in a tab of its own, at 1280 by 800 and with nothing stored.
 export async function run(cases) {
   const server = await serve(process.env.SITE)
   const profile = await mkdtemp(join(tmpdir(), "handles-"))
@@ -108,6 +116,8 @@ export async function run(cases) {
     const { sessionId } = await send("Target.attachToTarget", { targetId, flatten: true })
     const origin = `http://127.0.0.1:${server.address().port}`
     try {
+      const screen = { width: 1280, height: 800, deviceScaleFactor: 1, mobile: false }
+      await send("Emulation.setDeviceMetricsOverride", screen, sessionId)
       await steps(new Tab((method, params) => send(method, params, sessionId), origin))
       console.log(`passed: ${name}`)
     } catch (error) {

@@ -53,6 +53,13 @@ test "a double click on a knob is one twist" {
   expect twists(tab) == "1" and tab.count(css(".culprit")) == 0
 }
 
+test "a press on a knob leaves the focus on its mug" {
+  tab = open_game()
+  pick(tab, 3)
+  tab.click(css(each(".knob-clockwise", ".knob-counterclockwise")))
+  expect tab.is_focused(css("#mug-3"))
+}
+
 test "each knob is on the side that it swings the handle to" {
   tab = open_game()
 

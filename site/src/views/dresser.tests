@@ -91,6 +91,21 @@ test "two tabs keep each other's additions, and an open dresser follows them" {
   expect title(second) == "Shelf 1" and watcher.texts(css(".cubby .tag")) == ["C", "A"]
 }
 
+test "a shelf that another tab removes goes back to its start, and can be played on" {
+  first = open_game()
+  open_link(first, ring, "Ring")
+  twist(first, 1, "counterclockwise")
+  second = open_game()
+  choose(second, "2.")
+  remove(second, "Ring")
+  expect shelf_name(first) == "Ring" and twists(first) == "0" and first.is_disabled("Undo")
+
+  twist(first, 1, "counterclockwise")
+  expect twists(first) == "1" and handmade_labels(first) == []
+  open_link(first, ring, "Ring")
+  expect twists(first) == "1"
+}
+
 test "a stored shelf that's spoiled is dropped alone" {
   tab = open_game()
   open_link(tab, ring, "Ring")
