@@ -1,5 +1,6 @@
 import test_tabs { css, wait }
-import ./helpers { choose, drawn, marked, message, open_game, pick, twist, twists }
+import ./helpers/questions { drawn, marked, message, twists }
+import ./helpers/steps { choose, open_game, pick, twist }
 
 with test_tabs
 

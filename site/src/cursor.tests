@@ -1,6 +1,7 @@
 // The workshop by keyboard.
 import test_tabs { BrowserTab, css }
-import ./helpers { choose, draft_code, fire, open_game, refusal, spot, stars, twist, twists }
+import ./helpers/questions { draft_code, refusal, spot, stars, twists }
+import ./helpers/steps { choose, fire, open_game, twist }
 
 fn tab_to(tab: BrowserTab, target: Str) {
   for _ in 0..20 {

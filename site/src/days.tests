@@ -4,7 +4,8 @@ import json
 import random
 import test_tabs { BrowserTab, css, open_blank_tab, wait }
 import time
-import ./helpers { choose, fire, follow_hint, make_room_by_hints, open_game, title, twists }
+import ./helpers/questions { title, twists }
+import ./helpers/steps { choose, fire, follow_hint, make_room_by_hints, open_game }
 import ./rules/daily
 import ./rules/progress { Progress }
 import ./rules/round { Round }

@@ -3,10 +3,8 @@
 import math { tau }
 import random
 import test_tabs { BrowserTab, css, wait }
-import ./helpers {
-  Pointer, all_drawn, choose, drawn, hold, lift, marked, message, open_game, open_phone, pick,
-  picked, twists,
-}
+import ./helpers/questions { all_drawn, drawn, marked, message, picked, twists }
+import ./helpers/steps { Pointer, choose, hold, lift, open_game, open_phone, pick }
 
 with test_tabs
 

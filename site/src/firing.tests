@@ -1,5 +1,6 @@
 import test_tabs { BrowserTab, css, wait }
-import ./helpers { choose, drawn, fire, follow_hint, marked, open_game, twist, twists }
+import ./helpers/questions { drawn, marked, twists }
+import ./helpers/steps { choose, fire, follow_hint, open_game, twist }
 
 with test_tabs
 

@@ -1,8 +1,9 @@
 import test_tabs { BrowserTab, css }
-import ./helpers {
-  all_drawn, choose, crossing, fire, follow_hint, heard, is_warning_on_top, marked, message,
-  open_game, pick, picked, places, twist, twists,
+import ./helpers/models { places }
+import ./helpers/questions {
+  all_drawn, crossing, heard, is_warning_on_top, marked, message, picked, twists,
 }
+import ./helpers/steps { choose, fire, follow_hint, open_game, pick, twist }
 import ./rules/hex { Direction }
 import ./rules/shelf { Shelf }
 

@@ -1,4 +1,4 @@
-import ./helpers { outline }
+import ./helpers/models { outline }
 import ./rules/levels
 
 const origin = Cell { column: 0, row: 0 }

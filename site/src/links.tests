@@ -1,8 +1,9 @@
 import test_tabs { css, open_tab, role, wait }
-import ./helpers {
-  all_drawn, choose, copy_link, crossing, fire, handmade_labels, like_18, make_room_by_hints,
-  marked, message, open_game, open_link, par, ring, shelf_name, stars, title, twist, twists,
+import ./helpers/codes { like_18, ring }
+import ./helpers/questions {
+  all_drawn, crossing, handmade_labels, marked, message, par, shelf_name, stars, title, twists,
 }
+import ./helpers/steps { choose, copy_link, fire, make_room_by_hints, open_game, open_link, twist }
 
 with test_tabs
 

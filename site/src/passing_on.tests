@@ -1,10 +1,11 @@
 // Copying a numbered or daily shelf once it's fired.
 import clock { FakeClock }
 import test_tabs { BrowserTab, css, open_tab, wait }
-import ./helpers {
-  choose, copy_link, draft_code, fire, handmade_labels, like_18, make_room_by_hints, open_game, par,
-  shelf_name, stars, title, twist, twists, work_on, worth,
+import ./helpers/codes { like_18 }
+import ./helpers/questions {
+  draft_code, handmade_labels, par, shelf_name, stars, title, twists, worth,
 }
+import ./helpers/steps { choose, copy_link, fire, make_room_by_hints, open_game, twist, work_on }
 
 with test_tabs
 

@@ -1,6 +1,8 @@
 import json
 import test_tabs { BrowserTab, css, open_blank_tab, wait }
-import ./helpers { all_drawn, choose, fire, follow_hint, open_game, places, twist }
+import ./helpers/models { places }
+import ./helpers/questions { all_drawn }
+import ./helpers/steps { choose, fire, follow_hint, open_game, twist }
 import ./rules/picture { shelf_of }
 
 with test_tabs

@@ -1,5 +1,5 @@
 import test_tabs { css, open_tab, wait }
-import ./helpers { fire, twist }
+import ./helpers/steps { fire, twist }
 
 with test_tabs
 

@@ -1,8 +1,10 @@
 import test_tabs { BrowserTab, css, open_blank_tab, wait }
-import ./helpers {
-  choose, contents, draft_code, easy_ring, fire, handmade_labels, open_link, par, shelf_name, twist,
-  heard, open_game, refusal, ring, spot, title, twists, work_on, worth,
+import ./helpers/codes { easy_ring, ring }
+import ./helpers/questions {
+  contents, draft_code, handmade_labels, heard, par, refusal, shelf_name, spot, title, twists,
+  worth,
 }
+import ./helpers/steps { choose, fire, open_game, open_link, twist, work_on }
 
 with test_tabs
 

@@ -1,9 +1,9 @@
 import clock { FakeClock }
 import test_tabs { css, wait }
-import ../helpers {
-  all_drawn, choose, crossing, drawn, is_warning_on_top, marked, message, open_game, pick, twist,
-  twists,
+import ../helpers/questions {
+  all_drawn, crossing, drawn, is_warning_on_top, marked, message, twists,
 }
+import ../helpers/steps { choose, open_game, pick, twist }
 
 with test_tabs
 

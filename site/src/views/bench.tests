@@ -1,9 +1,8 @@
 // The bench and the shelf have to share one screen.
 import test_tabs { BoundingBox, BrowserTab, css, wait }
-import ../helpers {
-  choose, like_18, make_room_by_hints, marked, open_game, open_link, refusal, shelf_name, twist,
-  work_on,
-}
+import ../helpers/codes { like_18 }
+import ../helpers/questions { marked, refusal, shelf_name }
+import ../helpers/steps { choose, make_room_by_hints, open_game, open_link, twist, work_on }
 
 with test_tabs
 

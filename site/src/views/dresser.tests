@@ -1,9 +1,8 @@
 // The dresser's handmade shelves.
 import test_tabs { BrowserTab, css }
-import ../helpers {
-  choose, easy_ring, fire, handmade_labels, like_18, open_game, open_link, ring, shelf_name, stars,
-  title, twist, twists,
-}
+import ../helpers/codes { easy_ring, like_18, ring }
+import ../helpers/questions { handmade_labels, shelf_name, stars, title, twists }
+import ../helpers/steps { choose, fire, open_game, open_link, twist }
 import ../rules/handmade
 
 with test_tabs

@@ -1,5 +1,5 @@
 import test_tabs { css, wait }
-import ../helpers { open_game, pick }
+import ../helpers/steps { open_game, pick }
 
 test "a handle glides round, unless the browser asks for reduced motion" with test_tabs {
   is_reduced = each(false, true)

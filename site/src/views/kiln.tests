@@ -2,9 +2,10 @@
 import math { tau }
 import random
 import test_tabs { BrowserTab, css, wait }
-import ../helpers {
-  Pointer, choose, hold, lift, make_room_by_hints, marked, message, open_game, open_phone, outline,
-  pick, picked, twist, twists,
+import ../helpers/models { outline }
+import ../helpers/questions { marked, message, picked, twists }
+import ../helpers/steps {
+  Pointer, choose, hold, lift, make_room_by_hints, open_game, open_phone, pick, twist,
 }
 import ../rules/levels
 import ../rules/solver

@@ -1,6 +1,7 @@
 // What a screen reader finds.
 import test_tabs { BrowserTab, css, role }
-import ../helpers { choose, heard, open_game, twist }
+import ../helpers/questions { heard }
+import ../helpers/steps { choose, open_game, twist }
 import ../rules/picture { shelf_of }
 
 fn free_cells(tab: BrowserTab) -> List<Text> {
