@@ -1,5 +1,7 @@
 import test_tabs { css, open_tab, role, wait }
-import ./helpers/codes { like_18, ring }
+import ./helpers/codes {
+  like_18, no_cells, ring, ring_over_hole, ring_with_no_way, ring_with_overlap, ring_with_room,
+}
 import ./helpers/questions {
   all_drawn, crossing, handmade_labels, marked, message, par, shelf_name, stars, title, twists,
 }
@@ -38,12 +40,12 @@ test "a link that can't be played says why, and the visit goes as if there were 
     ("", "That link isn't a shelf."),
     ("%ff%", "That link isn't a shelf."),
     (ring[..42], "That link isn't a shelf."),
-    ("xxxx-xo43x-x1ooox-x2oxo7x-xo1o3x-xo4ox-xxxx", "That link isn't a shelf."),
-    ("xxxx-xo43x-x1ooox-x2oxo5x-xo1o4x-xo4ox-xxxx", "That link isn't a shelf."),
-    ("xxxx-xo43x-x1ooox-x2oxo5x-xo6o3x-xo4ox-xxxx", "That link isn't a shelf."),
-    ("xxxx-xo43x-x1ooox-x2ooo5x-xo1o3x-xo4ox-xxxx", "There's room already."),
-    ("xxxx-xo43x-x1ooox-x2oxo5x-xo1o5x-xo4ox-xxxx", "There's no way to make room."),
-    ("xxxx-xxxxx-xxxxxx-xxxxxxx-xxxxxx-xxxxx-xxxx", "There's no way to make room."),
+    (ring.replace("5", "7"), "That link isn't a shelf."),
+    (ring_with_overlap, "That link isn't a shelf."),
+    (ring_over_hole, "That link isn't a shelf."),
+    (ring_with_room, "There's room already."),
+    (ring_with_no_way, "There's no way to make room."),
+    (no_cells, "There's no way to make room."),
   )
   open_link(tab, code, "Ring")
   expect tab.count(css(".toast")) == 1 and tab.is_visible(words) and tab.address() == "/"

@@ -1,5 +1,5 @@
 import test_tabs { BrowserTab, css, open_blank_tab, wait }
-import ./helpers/codes { easy_ring, ring }
+import ./helpers/codes { easy_ring, ring, ring_with_overlap }
 import ./helpers/questions {
   contents, draft_code, handmade_labels, heard, par, refusal, shelf_name, spot, title, twists,
   worth,
@@ -177,7 +177,7 @@ test "a mouse or a finger uses the chosen tool on the cell that's pressed" {
 }
 
 test "a stored draft that's spoiled gives way to the empty hexagon" {
-  tab = open_with_draft(each("nonsense", "xxxx-xo43x-x1ooox-x2oxo5x-xo1o4x-xo4ox-xxxx"))
+  tab = open_with_draft(each("nonsense", ring_with_overlap))
   expect draft_code(tab) == blank
   tab.store(:local, "draft", "nonsense")
   work_on(tab, "Set or turn", 1, 4)

@@ -1,8 +1,7 @@
 import random
+import ../helpers/codes { like_18, ring, ring_over_hole, ring_with_overlap }
 import ./levels
 import ./picture { shelf_of }
-
-const ring = "xxxx-xo43x-x1ooox-x2oxo5x-xo1o3x-xo4ox-xxxx"
 
 test "the ring's code has eight mugs around a hole, numbered in reading order" {
   drawn = shelf_of("""
@@ -16,9 +15,7 @@ test "the ring's code has eight mugs around a hole, numbered in reading order" {
   expect read(ring) == drawn and write(drawn) == ring
 }
 
-test "a code can have the mugs of shelf 18" {
-  expect read("o1oo-353o5-o2o61o-ooo1o1o-622o1o-ooo5o-1oo4") == levels.all[17].shelf
-}
+test "a code can have the mugs of shelf 18" { expect read(like_18) == levels.all[17].shelf }
 
 test "a malformed code isn't a shelf" {
   malformed = each(
@@ -40,8 +37,8 @@ test "a malformed code isn't a shelf" {
 
 test "mugs can't share a cell, or hang over a hole or the hexagon's edge" {
   unfit = each(
-    "xxxx-xo43x-x1ooox-x2oxo5x-xo1o4x-xo4ox-xxxx",
-    "xxxx-xo43x-x1ooox-x2oxo5x-xo6o3x-xo4ox-xxxx",
+    ring_with_overlap,
+    ring_over_hole,
     "14oo-ooooo-oooooo-ooooooo-oooooo-ooooo-oooo",
     "ooo1-ooooo-oooooo-ooooooo-oooooo-ooooo-oooo",
   )

@@ -1,6 +1,6 @@
-const ring = "xxxx-xo43x-x1ooox-x2oxo5x-xo1o3x-xo4ox-xxxx"
+import ../helpers/codes { ring, ring_with_no_way, ring_with_room }
 
-// Rows and columns count from 1, as the ticket's cases do.
+// Rows and columns count from 1, as the workshop's labels do.
 fn at(row: Int, column: Int) -> Cell { Cell { column: column - 1, row: row - 1 } }
 
 fn shelf_of(text: Str) -> Shelf { code.read(text) else panic("it's a shelf") }
@@ -20,7 +20,7 @@ test "a new mug's handle takes the first free neighbor, clockwise from the right
 
 test "a turn skips the neighbors that aren't free, and pushes nothing" {
   once = edited(ring, :set_or_turn, 5, 10)
-  expect once == "xxxx-xo43x-x1ooox-x2oxo5x-xo1o5x-xo4ox-xxxx"
+  expect once == ring_with_no_way
   expect edited(once, :set_or_turn, 5, 10) == ring
 
   // This is the same mug's handle.
@@ -33,7 +33,7 @@ test "a mug is taken off by its body or its handle" {
 
 test "a free cell is cut away, and a hole is mended" {
   expect edited(ring, :cut_or_mend, 4, 5) == "xxxx-xo43x-x1ooox-x2xxo5x-xo1o3x-xo4ox-xxxx"
-  expect edited(ring, :cut_or_mend, 4, 7) == "xxxx-xo43x-x1ooox-x2ooo5x-xo1o3x-xo4ox-xxxx"
+  expect edited(ring, :cut_or_mend, 4, 7) == ring_with_room
 }
 
 test "an edit that can't be made gives its reason" {

@@ -1,7 +1,6 @@
 import time { Date }
+import ../helpers/codes { no_cells, ring, ring_with_no_way, ring_with_room }
 import ./daily
-
-const ring = "xxxx-xo43x-x1ooox-x2oxo5x-xo1o3x-xo4ox-xxxx"
 
 test "a shelf with a par can be played" {
   :playable(level) = check(ring, " Ring ") else panic("it has a par")
@@ -12,9 +11,9 @@ test "a shelf with a par can be played" {
 test "any other code has its flaw" {
   (text, flaw) = each(
     (ring[..42], Flaw.not_a_shelf),
-    ("xxxx-xo43x-x1ooox-x2ooo5x-xo1o3x-xo4ox-xxxx", Flaw.has_room),
-    ("xxxx-xo43x-x1ooox-x2oxo5x-xo1o5x-xo4ox-xxxx", Flaw.dead_end),
-    ("xxxx-xxxxx-xxxxxx-xxxxxxx-xxxxxx-xxxxx-xxxx", Flaw.dead_end),
+    (ring_with_room, Flaw.has_room),
+    (ring_with_no_way, Flaw.dead_end),
+    (no_cells, Flaw.dead_end),
   )
   expect check(text, "") == :flawed(flaw)
 }

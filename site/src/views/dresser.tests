@@ -1,6 +1,8 @@
 // The dresser's handmade shelves.
 import test_tabs { BrowserTab, css }
-import ../helpers/codes { easy_ring, like_18, ring }
+import ../helpers/codes {
+  easy_ring, like_18, ring, ring_with_no_way, ring_with_overlap, ring_with_room,
+}
 import ../helpers/questions { handmade_labels, shelf_name, stars, title, twists }
 import ../helpers/steps { choose, fire, open_game, open_link, twist }
 import ../rules/handmade
@@ -115,9 +117,9 @@ test "a stored shelf that's spoiled is dropped alone" {
     (like_18, "nonsense"),
     (like_18, `{"name":"No rank"}`),
     ("nonsense", kept),
-    ("xxxx-xo43x-x1ooox-x2oxo5x-xo1o4x-xo4ox-xxxx", kept),
-    ("xxxx-xo43x-x1ooox-x2ooo5x-xo1o3x-xo4ox-xxxx", kept),
-    ("xxxx-xo43x-x1ooox-x2oxo5x-xo1o5x-xo4ox-xxxx", kept),
+    (ring_with_overlap, kept),
+    (ring_with_room, kept),
+    (ring_with_no_way, kept),
   )
   tab.store(:local, "handmade/{code}", text)
   tab.store(:local, "open", "handmade/{code}")
