@@ -1,5 +1,5 @@
 import test_tabs { BrowserTab, css, wait }
-import ./helpers/questions { drawn, marked, twists }
+import ./helpers/questions { drawn, marked, shelf_name, stars, twists }
 import ./helpers/steps { choose, fire, follow_hint, open_game, twist }
 
 with test_tabs
@@ -30,7 +30,7 @@ test "the last mug goes where its outline was, and the shelf heats and then show
   wait(4s)
   expect tab.count(css(".finish-glazed")) == 5
   expect tab.is_visible("You made room in 1 twist, and it can't be done in fewer.")
-  expect tab.name_of(css(".outcome .stars")) == "3 of 3 stars"
+  expect stars(tab) == "3 of 3 stars"
 }
 
 test "the temperature starts at 20 °C, and the highest that it shows is 1240 °C" {
@@ -57,7 +57,7 @@ test "a longer way earns fewer stars" {
   twist(tab, 3, "counterclockwise")
   fire(tab)
   expect tab.is_visible("You made room in 3 twists. It can be done in 1.")
-  expect tab.name_of(css(".outcome .stars")) == "2 of 3 stars"
+  expect stars(tab) == "2 of 3 stars"
 }
 
 test "one twist over par is told so, with or without a hint" {
@@ -66,16 +66,16 @@ test "one twist over par is told so, with or without a hint" {
   for _ in 0..2 { twist(tab, 4, "clockwise") }
   fire(tab)
   expect tab.is_visible("You made room in 2 twists. It can be done in 1.")
-  expect tab.name_of(css(".outcome .stars")) == "2 of 3 stars"
+  expect stars(tab) == "2 of 3 stars"
 }
 
 test "three twists over par earn one star, which is enough to move on" {
   tab = open_game()
   for way in ["clockwise", "counterclockwise", "clockwise", "clockwise"] { twist(tab, 4, way) }
   fire(tab)
-  expect tab.name_of(css(".outcome .stars")) == "1 of 3 stars"
+  expect stars(tab) == "1 of 3 stars"
   tab.reload()
-  expect tab.texts(css("h2")) == ["Gears"]
+  expect shelf_name(tab) == "Gears"
 }
 
 test "a slanting outline is drawn the way that the last mug will face" {
@@ -95,7 +95,7 @@ test "lighting the kiln clears a jam's marks" {
   expect marked(tab).size == 1 and tab.count(css(".forecast")) == 1
   fire(tab)
   expect marked(tab) == [] and tab.count(css(".forecast, .knob")) == 0
-  expect tab.name_of(css(".outcome .stars")) == "3 of 3 stars"
+  expect stars(tab) == "3 of 3 stars"
 }
 
 test "nothing can be moved or added during a firing" {
@@ -121,7 +121,7 @@ test "the next shelf starts afresh, and a twist there turns a neighbor" {
   fire(tab)
   expect tab.is_focused("Next shelf")
   tab.click("Next shelf")
-  expect tab.texts(css("h2")) == ["Gears"] and tab.is_disabled("Undo")
+  expect shelf_name(tab) == "Gears" and tab.is_disabled("Undo")
   expect drawn(tab, 4) == "translate(150.0 173.2) rotate(300.0)"
   twist(tab, 2, "clockwise")
   expect drawn(tab, 2) == "translate(100.0 86.6) rotate(0.0)"

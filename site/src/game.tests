@@ -1,7 +1,8 @@
 import test_tabs { BrowserTab, css }
 import ./helpers/models { places }
 import ./helpers/questions {
-  all_drawn, crossing, heard, is_warning_on_top, marked, message, picked, twists,
+  all_drawn, crossing, heard, is_warning_on_top, marked, message, picked, shelf_name, stars, title,
+  twists,
 }
 import ./helpers/steps { choose, fire, follow_hint, open_game, pick, twist }
 import ./rules/hex { Direction }
@@ -13,19 +14,19 @@ test "a hint points out a twist without making it, and costs the third star" {
   tab = open_game()
   tab.click("Hint")
   expect message(tab) == "Twist the ringed mug counterclockwise. Room is 1 twist away."
-  expect tab.attribute(css("#mug-3"), "aria-pressed") == "true" and twists(tab) == "0"
+  expect picked(tab) == [3] and twists(tab) == "0"
   expect tab.count(css(".hinted")) == 1 and tab.count(css(".knob-counterclockwise.hinted")) == 1
   tab.press("left")
   expect tab.is_disabled("Hint") and tab.count(css(".hinted")) == 0
   tab.press("h")
   fire(tab)
   expect tab.is_visible("You made room in 1 twist. Do it without a hint for the third star.")
-  expect tab.name_of(css(".outcome .stars")) == "2 of 3 stars"
+  expect stars(tab) == "2 of 3 stars"
 
   tab.click("Play it again")
   twist(tab, 3, "counterclockwise")
   fire(tab)
-  expect tab.name_of(css(".outcome .stars")) == "3 of 3 stars"
+  expect stars(tab) == "3 of 3 stars"
 }
 
 test "undoing a hinted twist doesn't win the third star back" {
@@ -37,7 +38,7 @@ test "undoing a hinted twist doesn't win the third star back" {
   twist(tab, 3, "counterclockwise")
   fire(tab)
   expect tab.is_visible("You made room in 2 twists. Do it without a hint for the third star.")
-  expect tab.name_of(css(".outcome .stars")) == "2 of 3 stars"
+  expect stars(tab) == "2 of 3 stars"
   expect tab.stored(:local, "progress") == `{"best":{"4":2}}`
 }
 
@@ -81,9 +82,9 @@ test "leaving the window and coming back changes nothing, whichever mug has the 
   tab.set_frame_rate(4)
   pick(tab, each(1..=4))
   for _ in 0..2 { tab.press(each("h", "right", "z")) }
-  (screen, ringed) = (tab.screen(), tab.name_of(css(".piece[aria-pressed=true]")))
+  (shown, ringed) = (tab.screen(), tab.name_of(css(".piece[aria-pressed=true]")))
   go_away_and_return(tab)
-  expect tab.screen() == screen and tab.name_of(css(".piece[aria-pressed=true]")) == ringed
+  expect tab.screen() == shown and tab.name_of(css(".piece[aria-pressed=true]")) == ringed
 }
 
 test "a mug that lost the focus to something in the page is picked when it gets it back" {
@@ -92,7 +93,7 @@ test "a mug that lost the focus to something in the page is picked when it gets 
   go_away_and_return(tab)
   tab.click("Hint")
   pick(tab, 2)
-  expect tab.attribute(css("#mug-2"), "aria-pressed") == "true"
+  expect picked(tab) == [2]
 }
 
 test "a hint at a dead end says so, and Undo gets out of it" {
@@ -112,7 +113,7 @@ test "a hint finds its way after a twist that makes the search a long one" {
   twist(tab, 16, "counterclockwise")
   tab.click("Hint")
   expect message(tab) == "Twist the ringed mug clockwise. Room is 8 twists away."
-  expect tab.attribute(css("#mug-1"), "aria-pressed") == "true"
+  expect picked(tab) == [1]
 }
 
 test "being told of a dead end costs no star" {
@@ -125,7 +126,7 @@ test "being told of a dead end costs no star" {
   :way(steps) = solver.solve(levels.all[17].shelf) else panic("it can be done")
   for step in steps { twist(tab, step.mug + 1, step.spin.name) }
   fire(tab)
-  expect tab.name_of(css(".outcome .stars")) == "3 of 3 stars"
+  expect stars(tab) == "3 of 3 stars"
 }
 
 test "a hint takes the place of a jam, even one in the same direction" {
@@ -143,7 +144,7 @@ test "another shelf starts with no mug picked and no jam, though it has fewer mu
   twist(tab, 17, "counterclockwise")
   expect marked(tab) == [17]
   choose(tab, "1.")
-  expect tab.texts(css(".kicker")) == ["Shelf 1"] and message(tab) == "Pick a mug to twist."
+  expect title(tab) == "Shelf 1" and message(tab) == "Pick a mug to twist."
   expect marked(tab) == [] and all_drawn(tab) == places(levels.all[0].shelf)
 }
 
@@ -152,7 +153,7 @@ test "following the hints fires every shelf at par" {
   tab = open_game()
   tab.set_frame_rate(4)
   for level in levels.all {
-    expect tab.texts(css("h2")) == [level.name]
+    expect shelf_name(tab) == level.name
     for _ in 0..level.par { follow_hint(tab) }
     expect twists(tab) == "{level.par}"
     tab.click("Add it and fire")

@@ -3,7 +3,8 @@ import ./helpers/codes {
   like_18, no_cells, ring, ring_over_hole, ring_with_no_way, ring_with_overlap, ring_with_room,
 }
 import ./helpers/questions {
-  all_drawn, crossing, handmade_labels, marked, message, par, shelf_name, stars, title, twists,
+  all_drawn, crossing, handmade_labels, marked, message, offers, par, shelf_name, stars, title,
+  totals, twists,
 }
 import ./helpers/steps { choose, copy_link, fire, make_room_by_hints, open_game, open_link, twist }
 
@@ -27,8 +28,7 @@ test "a link opens its shelf, which jams and fires like any other" {
   for mug in [1, 5, 1] { twist(tab, mug, "counterclockwise") }
   fire(tab)
   expect stars(tab) == "3 of 3 stars" and handmade_labels(tab) == ["Ring, 3 of 3 stars"]
-  tab.click("Shelves")
-  expect tab.texts(css("#totals")) == ["0 of 18 shelves fired, with 0 of 54 stars."]
+  expect totals(tab) == "0 of 18 shelves fired, with 0 of 54 stars."
 }
 
 test "a link that can't be played says why, and the visit goes as if there were none" {
@@ -114,9 +114,9 @@ test "a copied link gives another browser the same start and name, before and af
 test "before firing, only a handmade shelf offers its link or a copy" {
   tab = open_game()
   open_link(tab, ring, "Ring")
-  expect tab.is_visible("Copy link") and tab.is_visible("Edit a copy")
+  expect offers(tab) == ["Copy link", "Edit a copy"]
   choose(tab, each("1.", "Today"))
-  expect not tab.is_visible("Copy link") and not tab.is_visible("Edit a copy")
+  expect offers(tab) == []
 }
 
 data RefusingCopier {}

@@ -3,17 +3,13 @@ import clock { FakeClock }
 import test_tabs { BrowserTab, css, open_tab, wait }
 import ./helpers/codes { like_18 }
 import ./helpers/questions {
-  draft_code, handmade_labels, par, shelf_name, stars, title, twists, worth,
+  draft_code, handmade_labels, offers, par, shelf_name, stars, title, totals, twists, worth,
 }
 import ./helpers/steps { choose, copy_link, fire, make_room_by_hints, open_game, twist, work_on }
 
 with test_tabs
 
 const like_1 = "xxxx-xxxxx-xo1oxx-x6oo4xx-xo4oxx-xxxxx-xxxx"
-
-fn offers(tab: BrowserTab) -> List<Bool> {
-  [tab.is_visible("Copy link"), tab.is_visible("Edit a copy")]
-}
 
 fn fire_by_hints(label: Str) -> BrowserTab {
   tab = open_game()
@@ -26,14 +22,14 @@ fn fire_by_hints(label: Str) -> BrowserTab {
 
 test "shelf 1 offers its link from when the last mug is added until the round is left" {
   tab = open_game()
-  expect offers(tab) == [false, false]
+  expect offers(tab) == []
   twist(tab, 3, "counterclockwise")
-  expect offers(tab) == [false, false]
+  expect offers(tab) == []
   tab.click("Add it and fire")
   if each(false, true) { wait(6s) }
-  expect offers(tab) == [true, true] and tab.is_focused("Next shelf")
+  expect offers(tab) == ["Copy link", "Edit a copy"] and tab.is_focused("Next shelf")
   expect copy_link(tab) == "/?shelf={like_1}&name=First%20Firing"
-  expect handmade_labels(tab) == [] and offers(tab) == [true, true]
+  expect handmade_labels(tab) == [] and offers(tab) == ["Copy link", "Edit a copy"]
 
   match each("Play it again", "Next shelf", "choose", "reload") {
     "choose" => choose(tab, "1.")
@@ -41,7 +37,7 @@ test "shelf 1 offers its link from when the last mug is added until the round is
     button => tab.click(button)
   }
 
-  expect offers(tab) == [false, false] and tab.count(css(".note")) == 1
+  expect offers(tab) == [] and tab.count(css(".note")) == 1
 }
 
 test "a copy of shelf 4 is an edit that Undo takes back, and the shelf stays fired" {
@@ -59,7 +55,9 @@ test "a copy of shelf 4 is an edit that Undo takes back, and the shelf stays fir
   expect draft_code(tab) == "1ooo-ooooo-oooooo-ooooooo-oooooo-ooooo-oooo"
   expect tab.value("Name") == "Mine"
   tab.click("Back to the kiln")
-  expect title(tab) == "Shelf 4" and stars(tab) == "3 of 3 stars" and offers(tab) == [true, true]
+  expect title(tab) == "Shelf 4"
+    and stars(tab) == "3 of 3 stars"
+    and offers(tab) == ["Copy link", "Edit a copy"]
 }
 
 test "shelf 9's link opens a handmade shelf, with stars and a round of its own" {
@@ -76,8 +74,7 @@ test "shelf 9's link opens a handmade shelf, with stars and a round of its own" 
   make_room_by_hints(tab)
   fire(tab)
   expect handmade_labels(tab) == ["Honeycomb, 2 of 3 stars"]
-  tab.click("Shelves")
-  expect tab.texts(css("#totals")) == ["1 of 18 shelves fired, with 3 of 54 stars."]
+  expect totals(tab) == "1 of 18 shelves fired, with 3 of 54 stars."
 }
 
 // The clock starts at noon on 2027-01-09.
@@ -116,7 +113,7 @@ test "shelf 18's link has the whole hexagon" {
 
 test "a shelf that the hexagon can't hold says so, and offers no copy" {
   tab = fire_by_hints(each("13.", "15."))
-  expect offers(tab) == [false, false] and tab.is_focused("Next shelf")
+  expect offers(tab) == [] and tab.is_focused("Next shelf")
   expect tab.texts(css(".note"))
     == ["This shelf doesn't fit in the workshop's hexagon, so it can't be copied."]
 }

@@ -1,7 +1,7 @@
 import json
 import test_tabs { BrowserTab, css, open_blank_tab, wait }
 import ./helpers/models { places }
-import ./helpers/questions { all_drawn }
+import ./helpers/questions { all_drawn, par, shelf_name, title, totals, twists }
 import ./helpers/steps { choose, fire, follow_hint, open_game, twist }
 import ./rules/picture { shelf_of }
 
@@ -14,39 +14,32 @@ fn open_with(saved: Str) -> BrowserTab {
   tab
 }
 
-fn totals(tab: BrowserTab) -> Text {
-  tab.click("Shelves")
-  text = tab.texts(css("#totals")).join("")
-  tab.click("Close")
-  text
-}
-
 test "stars are saved as soon as the kiln is lit, and a new visit starts at the next shelf" {
   tab = open_game()
   expect totals(tab) == "0 of 18 shelves fired, with 0 of 54 stars."
   twist(tab, 3, "counterclockwise")
   tab.click("Add it and fire")
   tab.reload()
-  expect tab.texts(css("h2")) == ["Gears"]
+  expect shelf_name(tab) == "Gears"
   expect totals(tab) == "1 of 18 shelves fired, with 3 of 54 stars."
 }
 
 test "the dresser glazes the mugs of the shelves that were fired, and opens any shelf" {
   tab = open_with(`{"best":{"1":3,"3":1,"4":2}}`)
-  expect tab.texts(css("h2")) == ["Gears"]
+  expect shelf_name(tab) == "Gears"
   expect totals(tab) == "3 of 18 shelves fired, with 6 of 54 stars."
   tab.click("Shelves")
   expect tab.count(css(".nook .glazed")) == 3 and tab.count(css(".nook .earned")) == 6
   expect tab.name_of(css(".nook[aria-current=true]")) == "2. Gears, 0 of 3 stars"
   tab.click("4. Two Steps, 2 of 3 stars")
-  expect tab.texts(css("h2")) == ["Two Steps"] and tab.texts(css("#par")) == ["2"]
+  expect shelf_name(tab) == "Two Steps" and par(tab) == "2" and tab.count(css("dialog")) == 0
 }
 
 test "once every shelf is fired, a visit starts at the first" {
   stars = List.filled_by(18, i => `"` + "{i + 1}" + `":1`).join(",")
   tab = open_with(`{"best":{` + stars + `}}`)
   expect totals(tab) == "18 of 18 shelves fired, with 18 of 54 stars."
-  expect tab.texts(css("h2")) == ["First Firing"]
+  expect shelf_name(tab) == "First Firing"
 }
 
 test "the dresser has six days, each with the stars that were saved for its date" {
@@ -55,7 +48,7 @@ test "the dresser has six days, each with the stars that were saved for its date
   expect tab.count(css(".nook")) == 18 + 6
   expect tab.is_visible("2 days ago, 2 of 3 stars") and tab.is_visible("3 days ago, 0 of 3 stars")
   tab.click("5 days ago, 1 of 3 stars")
-  expect tab.texts(css(".kicker")) == ["Shelf for 2027-02-24"]
+  expect title(tab) == "Shelf for 2027-02-24"
 }
 
 test "a worse try doesn't replace a better one" {
@@ -85,7 +78,7 @@ test "a save that makes no sense is set aside" {
 
 test "a result that isn't 1, 2 or 3 stars is dropped alone, and the rest outlast a firing" {
   tab = open_with(`{"best":{"1":3,"2":3,"3":` + each("4", "0", "2.5", `"x"`, "null") + "}}")
-  expect tab.texts(css(".kicker")) == ["Shelf 3"]
+  expect title(tab) == "Shelf 3"
   expect totals(tab) == "2 of 18 shelves fired, with 6 of 54 stars."
   choose(tab, "4.")
   for mug in [1, 3] { twist(tab, mug, "counterclockwise") }
@@ -134,16 +127,16 @@ test "the shortcuts are off while the dresser is open" {
   tab.click("Shelves")
   tab.press("z")
   tab.press("escape")
-  expect tab.texts(css("#twists")) == ["1"]
+  expect twists(tab) == "1"
 }
 
 test "today's shelf can be fired, and is yesterday's a day later" {
   tab = open_game()
   tab.set_frame_rate(4)
   choose(tab, "Today")
-  title = tab.texts(css(".kicker"))
-  par = tab.texts(css("#par"))[0].to_int() else panic("par is a number")
-  for _ in 0..par { follow_hint(tab) }
+  fired = title(tab)
+  fewest = par(tab).to_int() else panic("par is a number")
+  for _ in 0..fewest { follow_hint(tab) }
   fire(tab)
   expect tab.stored(:local, "progress") == `{"best":{"2027-03-01":2}}`
   wait(24h)
@@ -151,7 +144,7 @@ test "today's shelf can be fired, and is yesterday's a day later" {
   tab.click("See your dresser")
   expect tab.is_visible("Today, 0 of 3 stars")
   tab.click("Yesterday, 2 of 3 stars")
-  expect tab.texts(css(".kicker")) == title
+  expect title(tab) == fired
 }
 
 // The page packs this in JavaScript, which daily.tests doesn't run.
@@ -162,7 +155,7 @@ test "a date has the same shelf in every time zone, and Today is the player's ow
   tab.set_time_zone(zone)
   tab.visit("/")
   choose(tab, label)
-  expect tab.texts(css(".kicker")) == ["Shelf for 2027-02-28"] and tab.texts(css("#par")) == ["4"]
+  expect title(tab) == "Shelf for 2027-02-28" and par(tab) == "4"
   expected = shelf_of("""
      + + → + ↘
     . ↖ ↖ . + +

@@ -1,8 +1,8 @@
 import test_tabs { BrowserTab, css, open_blank_tab, wait }
 import ./helpers/codes { easy_ring, ring, ring_with_overlap }
 import ./helpers/questions {
-  contents, draft_code, handmade_labels, heard, par, refusal, shelf_name, spot, title, twists,
-  worth,
+  contents, draft_code, handmade_labels, heard, offers, par, refusal, shelf_name, spot, title,
+  twists, worth,
 }
 import ./helpers/steps { choose, fire, open_game, open_link, twist, work_on }
 
@@ -22,10 +22,6 @@ fn open_with_draft(draft_text: Str) -> BrowserTab {
   tab
 }
 
-fn offers(tab: BrowserTab) -> List<Bool> {
-  [tab.is_visible("Play it"), tab.is_visible("Copy link")]
-}
-
 test "two mugs are set, the rest is packed and undone, and the draft outlasts a reload" {
   tab = open_workshop()
   expect draft_code(tab) == blank and tab.is_disabled("Undo")
@@ -38,7 +34,7 @@ test "two mugs are set, the rest is packed and undone, and the draft outlasts a 
   work_on(tab, "Cut or mend", 1, 6)
   expect heard(tab) == "A handle is there, so it can't be cut away. There's room already."
   expect draft_code(tab) == two and worth(tab) == "There's room already."
-  expect offers(tab) == [false, false]
+  expect offers(tab) == []
 
   tab.click("Pack the rest")
   packed = code.read(draft_code(tab)) else panic("it's a shelf")
@@ -58,13 +54,15 @@ test "a copy of the ring is edited, sent and played" {
   tab = open_game()
   open_link(tab, ring, "Ring")
   tab.click("Edit a copy")
-  expect worth(tab) == "Par 3." and offers(tab) == [true, true] and tab.value("Name") == "Ring"
+  expect worth(tab) == "Par 3."
+    and offers(tab) == ["Play it", "Copy link"]
+    and tab.value("Name") == "Ring"
   work_on(tab, "Set or turn", 4, 5)
   expect refusal(tab) == "A mug's handle would have no place there." and draft_code(tab) == ring
 
   work_on(tab, "Set or turn", 5, 10)
   expect contents(tab, 5, 10) == "mug, handle up left"
-  expect worth(tab) == "There's no way to make room." and offers(tab) == [false, false]
+  expect worth(tab) == "There's no way to make room." and offers(tab) == []
   work_on(tab, "Set or turn", 5, 10)
   expect worth(tab) == "Par 3."
   work_on(tab, "Cut or mend", 4, 7)

@@ -16,6 +16,12 @@ pub fn message(tab: BrowserTab) -> Text { tab.texts(css("#message")).join("") }
 // What a screen reader is told as it changes.
 pub fn heard(tab: BrowserTab) -> Text { tab.texts(role(:status)).join("") }
 
+// Which of the buttons that play or pass on a shelf are showing.
+pub fn offers(tab: BrowserTab) -> List<Text> {
+  buttons: List<Text> = ["Play it", "Copy link", "Edit a copy"]
+  buttons.filter(button => tab.is_visible(role(:button, button)))
+}
+
 // Where a mug is drawn, as in "translate(50.0 0.0) rotate(60.0)".
 pub fn drawn(tab: BrowserTab, mug: Int) -> Text {
   place = tab.attribute(css("#mug-{mug} .pot"), "transform") else "nowhere"
@@ -59,6 +65,14 @@ pub fn is_warning_on_top(tab: BrowserTab) -> Bool {
   arrow = ":is(.turn, .slide, .crossing)"
   tab.count(css("#shelf .warning")) == 1
     and tab.count(css("{earlier} ~ {arrow}, {earlier} ~ * {arrow}")) == 0
+}
+
+// This and `handmade_labels` open the dresser, and close it again.
+pub fn totals(tab: BrowserTab) -> Text {
+  tab.click("Shelves")
+  text = tab.texts(css("#totals")).join("")
+  tab.click("Close")
+  text
 }
 
 // The labels of the dresser's handmade shelves.

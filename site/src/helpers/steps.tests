@@ -67,6 +67,10 @@ pub fn copy_link(tab: BrowserTab) -> Text {
 
 pub type Pointer = mouse | finger
 
+// A point on the board is in the drawing's units, and one on the screen is in CSS pixels.
+pub const board = css("#shelf")
+pub const screen = css("html")
+
 // Presses at the first point, and goes through the others without letting go.
 pub fn hold(tab: BrowserTab, pointer: Pointer, target: Str, path: [(F64, F64)]) {
   for i, (x, y) in path {
@@ -83,6 +87,16 @@ pub fn hold(tab: BrowserTab, pointer: Pointer, target: Str, path: [(F64, F64)]) 
 pub fn lift(tab: BrowserTab, pointer: Pointer) {
   if pointer == :mouse { tab.pointer_up() } else { tab.finger_up() }
   wait(1s)
+}
+
+pub fn press(tab: BrowserTab, pointer: Pointer, target: Str, point: (F64, F64)) {
+  hold(tab, pointer, target, [point])
+  lift(tab, pointer)
+}
+
+// The bricks are beside the shelf, so this leaves no mug picked, and takes the arrows away.
+pub fn press_bricks(tab: BrowserTab, pointer: Pointer) {
+  press(tab, pointer, board, (-90.0, -70.0))
 }
 
 // This uses the keyboard, for the same reason as `pick`.

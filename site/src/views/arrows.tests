@@ -1,9 +1,9 @@
 import clock { FakeClock }
 import test_tabs { css, wait }
 import ../helpers/questions {
-  all_drawn, crossing, drawn, is_warning_on_top, marked, message, twists,
+  all_drawn, crossing, drawn, is_warning_on_top, marked, message, picked, title, twists,
 }
-import ../helpers/steps { choose, open_game, pick, twist }
+import ../helpers/steps { board, choose, hold, lift, open_game, pick, press, twist }
 
 with test_tabs
 
@@ -129,7 +129,7 @@ test "a mug is marked for moving in two ways when no mug would go off the shelf"
 test "a mug that would land on another is marked" with Clock = FakeClock { ms: 1_828_353_600_000 } {
   tab = open_game()
   choose(tab, "Today")
-  expect tab.texts(css(".kicker")) == ["Shelf for 2027-12-09"]
+  expect title(tab) == "Shelf for 2027-12-09"
   for mug in [7, 13] { twist(tab, mug, "clockwise") }
   twist(tab, 9, "counterclockwise")
   before = all_drawn(tab)
@@ -146,18 +146,14 @@ test "a mug that would land on another is marked" with Clock = FakeClock { ms: 1
 // This point is on the lower edge of the third mug's handle, and within its knob's reach.
 test "a tap that picks a mug doesn't also press the knob that appears under the finger" {
   tab = open_game()
-  tab.finger_down(css("#shelf"), 205.0, 116.0)
-  tab.finger_up()
-  wait(1s)
-  expect tab.attribute(css("#mug-3"), "aria-pressed") == "true" and twists(tab) == "0"
+  press(tab, :finger, board, (205.0, 116.0))
+  expect picked(tab) == [3] and twists(tab) == "0"
 }
 
 test "a press that's dragged off a knob doesn't twist that knob's way" {
   tab = open_game()
   pick(tab, 3)
-  tab.point_at(css("#shelf"), 205.0, 116.0)
-  tab.pointer_down()
-  tab.point_at(css("#shelf"), 250.0, 0.0)
-  tab.pointer_up()
+  hold(tab, :mouse, board, [(205.0, 116.0), (250.0, 0.0)])
+  lift(tab, :mouse)
   expect twists(tab) == "0"
 }

@@ -5,19 +5,13 @@ import test_tabs { BrowserTab, css, wait }
 import ../helpers/models { outline }
 import ../helpers/questions { marked, message, picked, twists }
 import ../helpers/steps {
-  Pointer, choose, hold, lift, make_room_by_hints, open_game, open_phone, pick, twist,
+  Pointer, board, choose, make_room_by_hints, open_game, open_phone, pick, press, press_bricks,
+  screen, twist,
 }
 import ../rules/levels
 import ../rules/solver
 
 with test_tabs
-
-const board = css("#shelf")
-
-fn press(tab: BrowserTab, pointer: Pointer, x: F64, y: F64) {
-  hold(tab, pointer, board, [(x, y)])
-  lift(tab, pointer)
-}
 
 test "while no mug is picked, a press on any part of one picks it and does nothing else" {
   set_time_limit(120s)
@@ -30,12 +24,10 @@ test "while no mug is picked, a press on any part of one picks it and does nothi
       for corner in 0..6 {
         angle = (F64(corner) + 0.5) * tau / 6.0
         middle = geometry.center(cell)
-        press(tab, pointer, middle.x + 42.0 * angle.cos(), middle.y + 42.0 * angle.sin())
-        expect tab.attribute(css("#mug-{number + 1}"), "aria-pressed") == "true"
+        press(tab, pointer, board, (middle.x + 42.0 * angle.cos(), middle.y + 42.0 * angle.sin()))
+        expect picked(tab) == [number + 1]
         expect twists(tab) == "0" and marked(tab) == []
-
-        // This is on the bricks.
-        press(tab, pointer, -90.0, -70.0)
+        press_bricks(tab, pointer)
         expect tab.count(css(".knob")) == 0
       }
     }
@@ -46,8 +38,7 @@ test "on a phone, a tap near a mug's edge picks it, and not its neighbor" {
   (x, y, mug) = each((156.0, 189.0, 1), (211.0, 229.0, 4))
   tab = open_phone(390, 844)
   choose(tab, "18.")
-  hold(tab, :finger, css("html"), [(x, y)])
-  lift(tab, :finger)
+  press(tab, :finger, screen, (x, y))
   expect picked(tab) == [mug] and tab.is_focused(css("#mug-{mug}"))
 }
 
@@ -55,16 +46,15 @@ test "on a phone, a tap on a mug that's beside the last one's outline doesn't fi
   tab = open_phone(320, 640)
   choose(tab, "18.")
   make_room_by_hints(tab)
-  press(tab, :finger, -90.0, -70.0)
-  hold(tab, :finger, css("html"), [(177.1, 208.4)])
-  lift(tab, :finger)
+  press_bricks(tab, :finger)
+  press(tab, :finger, screen, (177.1, 208.4))
   expect tab.count(css(".stage-cold")) == 1 and picked(tab) == [9]
 }
 
 // The third mug's handle leaves its body between (250, 58) and (250, 115), and is wider than that.
 test "a press on the root of a handle picks its mug, though it's over a neighbor's cell" {
   tab = open_game()
-  press(tab, each(Pointer.all), 250.0, 54.5)
+  press(tab, each(Pointer.all), board, (250.0, 54.5))
   expect picked(tab) == [3]
 }
 
@@ -83,12 +73,11 @@ test "on a phone, a tap anywhere round a mug's outline picks it and does nothing
 
   before = twists(tab)
   for _ in 0..30 {
-    // This is on the bricks, and takes the arrows away.
-    press(tab, :finger, -90.0, -70.0)
+    press_bricks(tab, :finger)
     mug = rng.below(shelf.mugs.size)
     points = outline(shelf.mugs[mug])
     (x, y) = points[rng.below(points.size)]
-    press(tab, :finger, x, y)
+    press(tab, :finger, board, (x, y))
     expect tab.count(css("#mug-{mug + 1}[aria-pressed=true]:focus")) == 1
     expect twists(tab) == before and tab.count(css(".culprit")) == 0
     expect tab.is_visible(css(".room")) == has_room
@@ -97,7 +86,7 @@ test "on a phone, a tap anywhere round a mug's outline picks it and does nothing
 
 test "a click that comes with no press, as a screen reader's may, picks its mug" {
   tab = open_game()
-  press(tab, each(Pointer.all), 300.0, 87.0)
+  press(tab, each(Pointer.all), board, (300.0, 87.0))
   tab.fire_event(css("#mug-2"), "click")
   expect picked(tab) == [2]
 }
@@ -134,8 +123,8 @@ test "on a phone, a tap that clears a jam while there's room twists nothing" {
   expect marked(tab) == [1]
 
   // This is the rim of the fourth mug, by its handle.
-  press(tab, :finger, 110.0, 173.0)
-  expect twists(tab) == "1" and tab.attribute(css("#mug-4"), "aria-pressed") == "true"
+  press(tab, :finger, board, (110.0, 173.0))
+  expect twists(tab) == "1" and picked(tab) == [4]
 }
 
 // A drag is measured against the shelf, so a shelf that moves under a still finger twists a mug.
