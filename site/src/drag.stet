@@ -1,4 +1,5 @@
-// Twisting a mug by dragging it round. Nothing is twisted until it's let go.
+// Twisting a mug by dragging it round. Nothing is twisted until it's let go. press.stet says which
+// mug is grabbed.
 import page
 import ./game
 import ./geometry { Frame, Point, center, degrees_per_twist, pose_of, swept_angle }
@@ -24,17 +25,11 @@ type Grip {
 
 var grip: Grip? = none
 
-// True from when a press picks a mug until its click. The browser may give a tap's focus and click
-// to a neighbor that's only near the finger, and they mustn't pick that one instead.
-pub var has_picked = false
+pub fn is_held_by_another(pointer: Int) -> Bool {
+  @grip is some(grip) and grip.pointer != pointer and is_current(grip)
+}
 
-pub fn grab(event: PointerEvent) {
-  // A second finger is ignored.
-  if @grip is some(grip) and grip.pointer != event.id and is_current(grip) { return }
-
-  mug = mug_under(event)
-  game.select(mug)
-  @has_picked = mug is not none
+pub fn grab(mug: Int?, event: PointerEvent) {
   @grip = mug.map(number => Grip {
     pointer: event.id,
     mug: number,
@@ -67,15 +62,6 @@ pub fn cancel(pointer: Int) {
   game.stop_aiming()
 }
 
-pub fn focus_the_pick(mouse_down: PointerEvent) {
-  if @has_picked and game.selected is some(mug) {
-    mouse_down.prevent_default()
-    Window.focus("mug-{mug + 1}")
-  }
-}
-
-pub fn end_press() { @has_picked = false }
-
 // A key can change the shelf or the selection in the middle of a drag, which ends it.
 fn is_current(held: Grip) -> Bool { game.selected == held.mug and game.shelf == held.shelf }
 
@@ -89,11 +75,8 @@ fn swing_to(event: PointerEvent) -> F64? {
   if is_drag { degrees / degrees_per_twist } else { 0.0 }
 }
 
-// This goes by where the pointer is. The event's target is no guide, since a browser may send a
-// finger's events to anything that's near it.
-pub fn mug_under(event: PointerEvent) -> Int? { geometry.mug_at(game.shelf, on_shelf(event)) }
-
-fn on_shelf(event: PointerEvent) -> Point {
+// Where the pointer is in the drawing.
+pub fn on_shelf(event: PointerEvent) -> Point {
   svg = page.rect("#shelf") else panic("a pointer is on the shelf")
   Frame.around(game.shelf.cells).point_under(svg, on_screen(event))
 }

@@ -87,8 +87,8 @@ pub fn Frame.point_under(self, svg: Rect, on_screen: Point) -> Point {
   }
 }
 
-// The mug that's drawn at a point, or else the one whose cell it's in.
-pub fn mug_at(shelf: Shelf, point: Point) -> Int? {
+// The number of the mug that's drawn at a point, or else of the one whose cell it's in.
+pub fn mug_number_at(shelf: Shelf, point: Point) -> Int? {
   rooted = shelf.mugs.find_where(mug => {
     (body, handle) = (center(mug.body), center(mug.handle()))
     root = Point { x: (body.x + handle.x) / 2.0, y: (body.y + handle.y) / 2.0 }

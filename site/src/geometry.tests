@@ -18,6 +18,6 @@ test "a mug slides without turning" {
 test "every point of a mug's outline belongs to that mug, on every numbered shelf" {
   shelf = levels.all[each(0..18)].shelf
   for number, mug in shelf.mugs {
-    for (x, y) in outline(mug) { expect mug_at(shelf, Point { x, y }) == number }
+    for (x, y) in outline(mug) { expect mug_number_at(shelf, Point { x, y }) == number }
   }
 }

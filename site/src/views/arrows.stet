@@ -1,13 +1,13 @@
 // The arrows over the shelf: those that twist a mug, and those that show what would follow.
 import ../game
 import ../geometry { pose_of }
+import ../press { Pressable }
 import ../rules/chain { Chain }
 import ../rules/crossing
 import ../rules/hex { Spin }
 import ../rules/mug { Motion, Mug }
 import ../rules/shelf { Shelf }
 import ./jam_mark { EdgeMark, Warning }
-import ./pressable { Pressable }
 
 // Each knob sits on a corner of the grid beside the handle, where it hides no mug. The bench has
 // buttons that do the same, so screen readers are spared these.
@@ -25,11 +25,10 @@ view Knob(spin: Spin) {
       class="knob knob-{spin.name}"
       role="presentation"
       class.hinted={game.hinted_spin == spin}
-      on.mousedown.prevent={}
       on.pointermove={if not event.touch { game.aim(spin) }}
       on.pointerleave={game.stop_aiming()}
     >
-      <Pressable on.press={game.twist_selected(spin)}>
+      <Pressable control={:knob} on.press={game.twist_selected(spin)}>
         <circle class="reach" r="33"/>
         <circle class="face" r="23"/>
         <path d="M-12 3Q0 -3 12 2M5.5 -8L12 2L1.5 8"/>

@@ -3,6 +3,7 @@ import ../drag
 import ../firing
 import ../game
 import ../geometry { Frame, Pose, pose_during, pose_of }
+import ../press
 import ./arrows { Forecast, Knobs }
 import ./piece { Piece }
 import ./room { Room }
@@ -33,8 +34,8 @@ pub view Kiln() {
   <div
     class="kiln stage-{firing.stage.name}"
     role="presentation"
-    on.mousedown={drag.focus_the_pick(event)}
-    on.click={drag.end_press()}
+    on.mousedown={press.focus_the_pick(event)}
+    on.click={press.end()}
   >
     <div class="fire"></div>
     <svg
@@ -43,7 +44,7 @@ pub view Kiln() {
       viewBox={@frame.view_box()}
       role="group"
       aria-label="Kiln shelf"
-      on.pointerdown={if event.button == 0 { drag.grab(event) }}
+      on.pointerdown={press.begin(event)}
       on.pointermove={drag.move(event)}
       on.pointerup={drag.release(event)}
       on.pointercancel={drag.cancel(event.id)}
