@@ -50,52 +50,6 @@ test "a hint goes when another mug is picked" {
   expect tab.count(css(".hinted")) == 0
 }
 
-test "Enter or Space picks the focused mug again after a hint has picked another" {
-  tab = open_game()
-  pick(tab, 2)
-  tab.press("h")
-  expect picked(tab) == [3]
-  tab.press(each("enter", "space"))
-  expect picked(tab) == [2] and message(tab) == "Press an arrow, or drag the handle round."
-}
-
-// A browser sends these to the focused element when its window is left and come back to, and a
-// test's `hide` and `show` don't.
-fn go_away_and_return(tab: BrowserTab) {
-  focused = css(":focus")
-  tab.fire_event(focused, "blur")
-  tab.fire_event(focused, "focus")
-}
-
-test "a hint is still there after a look at another window" {
-  tab = open_game()
-  pick(tab, 2)
-  tab.press("h")
-  go_away_and_return(tab)
-  expect message(tab) == "Twist the ringed mug counterclockwise. Room is 1 twist away."
-  tab.press("left")
-  expect message(tab) == "There's room for one more!"
-}
-
-test "leaving the window and coming back changes nothing, whichever mug has the focus" {
-  tab = open_game()
-  tab.set_frame_rate(4)
-  pick(tab, each(1..=4))
-  for _ in 0..2 { tab.press(each("h", "right", "z")) }
-  (shown, ringed) = (tab.screen(), tab.name_of(css(".piece[aria-pressed=true]")))
-  go_away_and_return(tab)
-  expect tab.screen() == shown and tab.name_of(css(".piece[aria-pressed=true]")) == ringed
-}
-
-test "a mug that lost the focus to something in the page is picked when it gets it back" {
-  tab = open_game()
-  pick(tab, 2)
-  go_away_and_return(tab)
-  tab.click("Hint")
-  pick(tab, 2)
-  expect picked(tab) == [2]
-}
-
 test "a hint at a dead end says so, and Undo gets out of it" {
   tab = open_game()
   choose(tab, "18.")

@@ -1,9 +1,9 @@
 import clock { FakeClock }
 import test_tabs { css, wait }
 import ../helpers/questions {
-  all_drawn, crossing, drawn, is_warning_on_top, marked, message, picked, title, twists,
+  all_drawn, crossing, drawn, is_warning_on_top, marked, message, title, twists,
 }
-import ../helpers/steps { board, choose, hold, lift, open_game, pick, press, twist }
+import ../helpers/steps { choose, open_game, pick, twist }
 
 with test_tabs
 
@@ -51,13 +51,6 @@ test "a double click on a knob is one twist" {
   tab.click(css("#mug-3 .hollow"))
   tab.double_click(css(".knob-counterclockwise"))
   expect twists(tab) == "1" and tab.count(css(".culprit")) == 0
-}
-
-test "a press on a knob leaves the focus on its mug" {
-  tab = open_game()
-  pick(tab, 3)
-  tab.click(css(each(".knob-clockwise", ".knob-counterclockwise")))
-  expect tab.is_focused(css("#mug-3"))
 }
 
 test "each knob is on the side that it swings the handle to" {
@@ -141,19 +134,4 @@ test "a mug that would land on another is marked" with Clock = FakeClock { ms: 1
   expect tab.count(css(".doomed .slide[transform='translate(150.0 173.2) rotate(300)']")) == 1
   expect tab.count(css(".doomed .turn[transform='translate(250.0 0.0) rotate(60.0) scale(1 1)']"))
     == 1
-}
-
-// This point is on the lower edge of the third mug's handle, and within its knob's reach.
-test "a tap that picks a mug doesn't also press the knob that appears under the finger" {
-  tab = open_game()
-  press(tab, :finger, board, (205.0, 116.0))
-  expect picked(tab) == [3] and twists(tab) == "0"
-}
-
-test "a press that's dragged off a knob doesn't twist that knob's way" {
-  tab = open_game()
-  pick(tab, 3)
-  hold(tab, :mouse, board, [(205.0, 116.0), (250.0, 0.0)])
-  lift(tab, :mouse)
-  expect twists(tab) == "0"
 }

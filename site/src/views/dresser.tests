@@ -1,8 +1,6 @@
 // The dresser's handmade shelves.
 import test_tabs { BrowserTab, css }
-import ../helpers/codes {
-  easy_ring, like_18, ring, ring_with_no_way, ring_with_overlap, ring_with_room,
-}
+import ../helpers/codes { easy_ring, like_18, ring, ring_with_no_way, ring_with_overlap, ring_with_room }
 import ../helpers/questions { handmade_labels, shelf_name, stars, title, twists }
 import ../helpers/steps { choose, fire, open_game, open_link, twist }
 import ../rules/handmade
