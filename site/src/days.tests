@@ -1,25 +1,93 @@
-// The dresser's days, as the date changes.
+// The daily shelves on the page, and the dresser's days as the date changes.
 import clock { FakeClock }
 import json
 import random
 import test_tabs { BrowserTab, css, open_blank_tab, wait }
 import time
-import ./helpers/questions { title, twists }
-import ./helpers/steps { choose, fire, follow_hint, make_room_by_hints, open_game }
+import ./helpers/models { places }
+import ./helpers/questions { all_drawn, par, title, totals, twists }
+import ./helpers/steps {
+  choose, fire, follow_hint, make_room_by_hints, open_game, open_with_stars, twist,
+}
 import ./rules/daily
+import ./rules/picture { shelf_of }
 import ./rules/progress { Progress }
 import ./rules/round { Round }
 import ./rules/solver
 
-// The clock starts at 23:50 on 2027-01-08.
-with test_tabs, Clock = FakeClock { ms: 1_799_452_200_000 }
+with test_tabs
+
+test "the dresser has six days, each with the stars that were saved for its date" {
+  tab = open_with_stars(`{"best":{"2027-02-23":3,"2027-02-24":1,"2027-02-27":2}}`)
+  tab.click("Shelves")
+  expect tab.count(css(".nook")) == 18 + 6
+  expect tab.is_visible("2 days ago, 2 of 3 stars") and tab.is_visible("3 days ago, 0 of 3 stars")
+  tab.click("5 days ago, 1 of 3 stars")
+  expect title(tab) == "Shelf for 2027-02-24"
+}
+
+test "today's shelf can be fired, and is yesterday's a day later" {
+  tab = open_game()
+  tab.set_frame_rate(4)
+  choose(tab, "Today")
+  fired = title(tab)
+  fewest = par(tab).to_int() else panic("par is a number")
+  for _ in 0..fewest { follow_hint(tab) }
+  fire(tab)
+  expect tab.stored(:local, "progress") == `{"best":{"2027-03-01":2}}`
+  wait(24h)
+  expect totals(tab) == "0 of 18 shelves fired, with 0 of 54 stars."
+  tab.click("See your dresser")
+  expect tab.is_visible("Today, 0 of 3 stars")
+  tab.click("Yesterday, 2 of 3 stars")
+  expect title(tab) == fired
+}
+
+// The page packs this in JavaScript, which daily.tests doesn't run.
+test "a date has the same shelf in every time zone, and Today is the player's own date" {
+  // The clock starts at 09:00 UTC on March 1, which is still February 28 in Pago Pago.
+  (zone, label) = each(("Europe/London", "Yesterday"), ("Pacific/Pago_Pago", "Today"))
+  tab = open_blank_tab()
+  tab.set_time_zone(zone)
+  tab.visit("/")
+  choose(tab, label)
+  expect title(tab) == "Shelf for 2027-02-28" and par(tab) == "4"
+  expected = shelf_of("""
+     + + → + ↘
+    . ↖ ↖ . + +
+     ↘ . ↙ + ↖
+    ↘ + + ↗ ↙ ↙
+     + + ← + +
+    """)
+
+  // The packer doesn't number its mugs in reading order.
+  expect all_drawn(tab).sorted() == places(expected).sorted()
+}
+
+test "a daily shelf is reopened until its day has left the dresser" {
+  tab = open_game()
+  twist(tab, 3, "counterclockwise")
+  choose(tab, "4 days ago")
+  follow_hint(tab)
+  wait(24h)
+  left = all_drawn(tab)
+  tab.reload()
+  expect title(tab) == "Shelf for 2027-02-25" and all_drawn(tab) == left and twists(tab) == "1"
+  wait(24h)
+  tab.reload()
+  expect title(tab) == "Shelf 1" and twists(tab) == "1"
+}
+
+// The tests below start at 23:50 on 2027-01-08.
+const late_evening_ms = 1_799_452_200_000
 
 // The labels of the open dresser's six days.
 fn day_labels(tab: BrowserTab) -> List<Text> {
   List.filled_by(6, i => tab.name_of(css("h3 + .dresser > .nook:nth-child({i + 1})")))
 }
 
-test "a dresser that's left open overnight moves on a day" {
+test "a dresser that's left open overnight moves on a day"
+    with Clock = FakeClock { ms: late_evening_ms } {
   is_in_view = each(false, true)
   tab = open_game()
   tab.set_frame_rate(4)
@@ -45,7 +113,8 @@ test "a dresser that's left open overnight moves on a day" {
   expect title(tab) == "Shelf for 2027-01-09"
 }
 
-test "a daily round goes on past midnight, and its stars go to its own date" {
+test "a daily round goes on past midnight, and its stars go to its own date"
+    with Clock = FakeClock { ms: late_evening_ms } {
   tab = open_game()
   tab.set_frame_rate(4)
   choose(tab, "Today")
@@ -86,7 +155,8 @@ fn labels_on(today: Date) -> List<Text> {
   })
 }
 
-test "however time passes, an open dresser has the player's own days, each with its own results" {
+test "however time passes, an open dresser has the player's own days, each with its own results"
+    with Clock = FakeClock { ms: late_evening_ms } {
   set_time_limit(120s)
   (zone, offset) = each(("Asia/Kolkata", 330m), ("Pacific/Pago_Pago", -11h))
   tab = open_blank_tab()

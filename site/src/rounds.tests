@@ -68,20 +68,6 @@ test "a fired shelf is the open one again once it's played again" {
   expect title(tab) == "Shelf 1" and twists(tab) == "0"
 }
 
-test "a daily shelf is reopened until its day has left the dresser" {
-  tab = open_game()
-  twist(tab, 3, "counterclockwise")
-  choose(tab, "4 days ago")
-  follow_hint(tab)
-  wait(24h)
-  left = all_drawn(tab)
-  tab.reload()
-  expect title(tab) == "Shelf for 2027-02-25" and all_drawn(tab) == left and twists(tab) == "1"
-  wait(24h)
-  tab.reload()
-  expect title(tab) == "Shelf 1" and twists(tab) == "1"
-}
-
 test "a visit starts at the first unfired shelf if the open one isn't in the dresser" {
   tab = open_game()
   tab.store(:local, "progress", `{"best":{"1":3}}`)

@@ -1,18 +1,9 @@
 import json
-import test_tabs { BrowserTab, css, open_blank_tab, wait }
-import ./helpers/models { places }
-import ./helpers/questions { all_drawn, par, shelf_name, title, totals, twists }
-import ./helpers/steps { choose, fire, follow_hint, open_game, twist }
-import ./rules/picture { shelf_of }
+import test_tabs { css }
+import ./helpers/questions { shelf_name, title, totals }
+import ./helpers/steps { choose, fire, open_game, open_with_stars, twist }
 
 with test_tabs
-
-fn open_with(saved: Str) -> BrowserTab {
-  tab = open_game()
-  tab.store(:local, "progress", saved)
-  tab.reload()
-  tab
-}
 
 test "stars are saved as soon as the kiln is lit, and a new visit starts at the next shelf" {
   tab = open_game()
@@ -24,35 +15,15 @@ test "stars are saved as soon as the kiln is lit, and a new visit starts at the 
   expect totals(tab) == "1 of 18 shelves fired, with 3 of 54 stars."
 }
 
-test "the dresser glazes the mugs of the shelves that were fired, and opens any shelf" {
-  tab = open_with(`{"best":{"1":3,"3":1,"4":2}}`)
-  expect shelf_name(tab) == "Gears"
-  expect totals(tab) == "3 of 18 shelves fired, with 6 of 54 stars."
-  tab.click("Shelves")
-  expect tab.count(css(".nook .glazed")) == 3 and tab.count(css(".nook .earned")) == 6
-  expect tab.name_of(css(".nook[aria-current=true]")) == "2. Gears, 0 of 3 stars"
-  tab.click("4. Two Steps, 2 of 3 stars")
-  expect shelf_name(tab) == "Two Steps" and par(tab) == "2" and tab.count(css("dialog")) == 0
-}
-
 test "once every shelf is fired, a visit starts at the first" {
   stars = List.filled_by(18, i => `"` + "{i + 1}" + `":1`).join(",")
-  tab = open_with(`{"best":{` + stars + `}}`)
+  tab = open_with_stars(`{"best":{` + stars + `}}`)
   expect totals(tab) == "18 of 18 shelves fired, with 18 of 54 stars."
   expect shelf_name(tab) == "First Firing"
 }
 
-test "the dresser has six days, each with the stars that were saved for its date" {
-  tab = open_with(`{"best":{"2027-02-23":3,"2027-02-24":1,"2027-02-27":2}}`)
-  tab.click("Shelves")
-  expect tab.count(css(".nook")) == 18 + 6
-  expect tab.is_visible("2 days ago, 2 of 3 stars") and tab.is_visible("3 days ago, 0 of 3 stars")
-  tab.click("5 days ago, 1 of 3 stars")
-  expect title(tab) == "Shelf for 2027-02-24"
-}
-
 test "a worse try doesn't replace a better one" {
-  tab = open_with(`{"best":{"1":3}}`)
+  tab = open_with_stars(`{"best":{"1":3}}`)
   tab.click("Shelves")
   tab.click("1. First Firing, 3 of 3 stars")
   for way in ["counterclockwise", "clockwise", "counterclockwise"] { twist(tab, 3, way) }
@@ -72,12 +43,12 @@ test "two tabs keep each other's stars" {
 }
 
 test "a save that makes no sense is set aside" {
-  tab = open_with(each("nonsense", `{"best":{"1":99}}`))
+  tab = open_with_stars(each("nonsense", `{"best":{"1":99}}`))
   expect totals(tab) == "0 of 18 shelves fired, with 0 of 54 stars."
 }
 
 test "a result that isn't 1, 2 or 3 stars is dropped alone, and the rest outlast a firing" {
-  tab = open_with(`{"best":{"1":3,"2":3,"3":` + each("4", "0", "2.5", `"x"`, "null") + "}}")
+  tab = open_with_stars(`{"best":{"1":3,"2":3,"3":` + each("4", "0", "2.5", `"x"`, "null") + "}}")
   expect title(tab) == "Shelf 3"
   expect totals(tab) == "2 of 18 shelves fired, with 6 of 54 stars."
   choose(tab, "4.")
@@ -104,7 +75,7 @@ test "whatever is saved beside a good result, it shows and outlasts a firing" (e
     }
   }
 
-  tab = open_with(`{"best":{` + members.join(",") + "}}")
+  tab = open_with_stars(`{"best":{` + members.join(",") + "}}")
   expect totals(tab) == "{good.size} of 18 shelves fired, with {good.values().sum()} of 54 stars."
   twist(tab, 3, "counterclockwise")
   tab.click("Add it and fire")
@@ -114,56 +85,9 @@ test "whatever is saved beside a good result, it shows and outlasts a firing" (e
 
 test "saved stars that can't be read at all are set aside by the next firing" {
   saved = each("nonsense", "[3]", `{"best":[3]}`, `{"best":{"2":3,"3":`)
-  tab = open_with(saved)
+  tab = open_with_stars(saved)
   twist(tab, 3, "counterclockwise")
   fire(tab)
   expect tab.stored(:local, "progress") == `{"best":{"1":3}}`
   expect tab.stored(:local, "progress.unread") == saved
-}
-
-test "the shortcuts are off while the dresser is open" {
-  tab = open_game()
-  twist(tab, 3, "counterclockwise")
-  tab.click("Shelves")
-  tab.press("z")
-  tab.press("escape")
-  expect twists(tab) == "1"
-}
-
-test "today's shelf can be fired, and is yesterday's a day later" {
-  tab = open_game()
-  tab.set_frame_rate(4)
-  choose(tab, "Today")
-  fired = title(tab)
-  fewest = par(tab).to_int() else panic("par is a number")
-  for _ in 0..fewest { follow_hint(tab) }
-  fire(tab)
-  expect tab.stored(:local, "progress") == `{"best":{"2027-03-01":2}}`
-  wait(24h)
-  expect totals(tab) == "0 of 18 shelves fired, with 0 of 54 stars."
-  tab.click("See your dresser")
-  expect tab.is_visible("Today, 0 of 3 stars")
-  tab.click("Yesterday, 2 of 3 stars")
-  expect title(tab) == fired
-}
-
-// The page packs this in JavaScript, which daily.tests doesn't run.
-test "a date has the same shelf in every time zone, and Today is the player's own date" {
-  // The clock starts at 09:00 UTC on March 1, which is still February 28 in Pago Pago.
-  (zone, label) = each(("Europe/London", "Yesterday"), ("Pacific/Pago_Pago", "Today"))
-  tab = open_blank_tab()
-  tab.set_time_zone(zone)
-  tab.visit("/")
-  choose(tab, label)
-  expect title(tab) == "Shelf for 2027-02-28" and par(tab) == "4"
-  expected = shelf_of("""
-     + + → + ↘
-    . ↖ ↖ . + +
-     ↘ . ↙ + ↖
-    ↘ + + ↗ ↙ ↙
-     + + ← + +
-    """)
-
-  // The packer doesn't number its mugs in reading order.
-  expect all_drawn(tab).sorted() == places(expected).sorted()
 }

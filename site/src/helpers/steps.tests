@@ -18,6 +18,14 @@ pub fn open_phone(width: Int, height: Int) -> BrowserTab {
   tab
 }
 
+// A visit that finds this text where the stars are saved.
+pub fn open_with_stars(saved: Str) -> BrowserTab {
+  tab = open_game()
+  tab.store(:local, "progress", saved)
+  tab.reload()
+  tab
+}
+
 pub fn open_link(tab: BrowserTab, code: Str, name: Str) {
   tab.visit("/?shelf={code}&name={name.percent_encode()}")
 }

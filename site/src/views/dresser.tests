@@ -1,11 +1,32 @@
-// The dresser's handmade shelves.
 import test_tabs { BrowserTab, css }
-import ../helpers/codes { easy_ring, like_18, ring, ring_with_no_way, ring_with_overlap, ring_with_room }
-import ../helpers/questions { handmade_labels, shelf_name, stars, title, twists }
-import ../helpers/steps { choose, fire, open_game, open_link, twist }
+import ../helpers/codes {
+  easy_ring, like_18, ring, ring_with_no_way, ring_with_overlap, ring_with_room,
+}
+import ../helpers/questions { handmade_labels, par, shelf_name, stars, title, totals, twists }
+import ../helpers/steps { choose, fire, open_game, open_link, open_with_stars, twist }
 import ../rules/handmade
 
 with test_tabs
+
+test "the dresser glazes the mugs of the shelves that were fired, and opens any shelf" {
+  tab = open_with_stars(`{"best":{"1":3,"3":1,"4":2}}`)
+  expect shelf_name(tab) == "Gears"
+  expect totals(tab) == "3 of 18 shelves fired, with 6 of 54 stars."
+  tab.click("Shelves")
+  expect tab.count(css(".nook .glazed")) == 3 and tab.count(css(".nook .earned")) == 6
+  expect tab.name_of(css(".nook[aria-current=true]")) == "2. Gears, 0 of 3 stars"
+  tab.click("4. Two Steps, 2 of 3 stars")
+  expect shelf_name(tab) == "Two Steps" and par(tab) == "2" and tab.count(css("dialog")) == 0
+}
+
+test "the shortcuts are off while the dresser is open" {
+  tab = open_game()
+  twist(tab, 3, "counterclockwise")
+  tab.click("Shelves")
+  tab.press("z")
+  tab.press("escape")
+  expect twists(tab) == "1"
+}
 
 fn remove(tab: BrowserTab, name: Str) {
   tab.click("Shelves")

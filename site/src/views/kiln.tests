@@ -1,6 +1,6 @@
 import test_tabs { BrowserTab, css }
 import ../helpers/questions { message }
-import ../helpers/steps { board, choose, open_game, pick, screen }
+import ../helpers/steps { board, choose, open_game, pick }
 
 with test_tabs
 
