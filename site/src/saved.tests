@@ -42,11 +42,6 @@ test "two tabs keep each other's stars" {
   expect totals(first) == "2 of 18 shelves fired, with 6 of 54 stars."
 }
 
-test "a save that makes no sense is set aside" {
-  tab = open_with_stars(each("nonsense", `{"best":{"1":99}}`))
-  expect totals(tab) == "0 of 18 shelves fired, with 0 of 54 stars."
-}
-
 test "a result that isn't 1, 2 or 3 stars is dropped alone, and the rest outlast a firing" {
   tab = open_with_stars(`{"best":{"1":3,"2":3,"3":` + each("4", "0", "2.5", `"x"`, "null") + "}}")
   expect title(tab) == "Shelf 3"
@@ -83,9 +78,19 @@ test "whatever is saved beside a good result, it shows and outlasts a firing" (e
   expect tab.stored(:local, "progress") == `{"best":` + json.encode(good) + "}"
 }
 
-test "saved stars that can't be read at all are set aside by the next firing" {
+test "a save whose only result is spoiled shows no stars, and isn't set aside" {
+  tab = open_with_stars(`{"best":{"1":99}}`)
+  expect totals(tab) == "0 of 18 shelves fired, with 0 of 54 stars."
+  twist(tab, 3, "counterclockwise")
+  fire(tab)
+  expect tab.stored(:local, "progress") == `{"best":{"1":3}}`
+  expect tab.stored(:local, "progress.unread") is none
+}
+
+test "a save that can't be read at all shows no stars, and is set aside by the next firing" {
   saved = each("nonsense", "[3]", `{"best":[3]}`, `{"best":{"2":3,"3":`)
   tab = open_with_stars(saved)
+  expect totals(tab) == "0 of 18 shelves fired, with 0 of 54 stars."
   twist(tab, 3, "counterclockwise")
   fire(tab)
   expect tab.stored(:local, "progress") == `{"best":{"1":3}}`

@@ -9,8 +9,12 @@ Progress is Json
 // Reads each result by itself, so that a spoiled one is dropped alone. It's none if the text can't
 // be read at all.
 pub fn read(text: Str) -> Progress? {
+  // Without these, one repeated name or one value that's nested too deep would fail the whole text.
   lenient = json.Options { allow_duplicates: true, keep_deeper_raw: true }
   saved = json.parse_with(text, lenient) catch _ { return none }
+
+  // With no results to rescue, the ordinary decoder tells an empty save, such as `{}`, from one
+  // that can't be read, such as `{"best":3}`. The page sets only the second aside.
   results = saved.at("best").as_object() else return json.try_decode<Progress>(text)
   var best = Map<Text, Stars>()
   for result in results {
