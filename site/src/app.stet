@@ -5,6 +5,7 @@ import ./keys
 import ./links { BrowserCopier, Copier }
 import ./rules/progress { Progress }
 import ./saved
+import ./sound
 import ./speaker { BrowserSpeaker, Speaker }
 import ./views/bench { Bench }
 import ./views/dresser { Dresser }
@@ -58,10 +59,10 @@ view Page() {
       <button
         class="ghost icon"
         aria-label="Sound"
-        aria-pressed={saved.has_sound}
-        on.click={saved.toggle_sound()}
+        aria-pressed={sound.is_on}
+        on.click={sound.toggle()}
       >
-        <Icon name={if saved.has_sound { icons.volume_2 } else { icons.volume_x }}/>
+        <Icon name={if sound.is_on { icons.volume_2 } else { icons.volume_x }}/>
       </button>
     </header>
     <main>

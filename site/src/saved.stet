@@ -1,73 +1,33 @@
 // What the browser keeps between visits.
 import json { Json }
 import storage
-import widgets/toasts
 import ./days
 import ./rules/daily
 import ./rules/handmade
 import ./rules/levels { Level, LevelId }
 import ./rules/progress { Progress }
 import ./rules/round { KeptRound, Round, Stars }
-
-table Loss | warning: Str {
-  twists   | "This browser can't save your twists, so they'll go when the page is closed."
-  shelf    | "This browser can't save this shelf, so it'll go when the page is closed."
-  removal  | "This browser can't remove that shelf for good, so it may come back."
-}
+import ./saved/texts
 
 // A handmade shelf in the dresser, whose code is in its key. Those that were added later have a
 // higher `rank`. It has no mugs or par, which are found from the code again.
 data KeptShelf { name: Text, rank: Int }
 KeptShelf is Json { is_saved = true }
 
-// A text that the browser refused to store, and the one that it went on holding.
-data Unsaved { text: Text?, in_place_of: Text? }
-
 pub const shelf_prefix = "handmade/"
 
 live progress_slot = storage.slot("progress", Progress {}, from_text: progress.read)
-live sound_slot = storage.slot("sound", true)
-
-// These are by key. Each lasts until the page is closed, or another page changes that key.
-var unsaved = Map<Text, Unsaved>()
-var warned_of = Set<Loss>()
-
-live other_pages =
-  storage.watch("", on.outside_change: @unsaved.retain((key, held) => is_latest(key, held)))
-
 pub live progress = @progress_slot.value
-pub live has_sound = @sound_slot.value
 
 pub fn record(id: LevelId, stars: Stars) {
   @progress_slot.change(it => it.record(id.saved_name(), stars))
-}
-
-pub fn toggle_sound() { @sound_slot.set(not @has_sound) }
-
-fn is_latest(key: Str, held: Unsaved) -> Bool { Storage.get(:local, key) == held.in_place_of }
-
-fn stored(key: Str) -> Text? {
-  // Whoever asks may have heard of another page's change before this file has.
-  if @unsaved.get(key) is some(held) and is_latest(key, held) { return held.text }
-  Storage.get(:local, key)
-}
-
-fn store(key: Str, text: Text?, loss: Loss) {
-  if Storage.set(:local, key, text) {
-    _ = @unsaved.swap_remove(key)
-    if @unsaved.is_empty() { @warned_of = Set() }
-  } else {
-    if not @warned_of.has(loss) { toasts.show(loss.warning, kind: :warning) }
-    @warned_of.add(loss)
-    @unsaved[key] = Unsaved { text, in_place_of: Storage.get(:local, key) }
-  }
 }
 
 // Each round has a key of its own, so that neither another tab's save nor a spoiled round can cost
 // another shelf its round.
 pub fn round_key(id: LevelId) -> Text { "round/{id.saved_name()}" }
 
-fn kept_round(id: LevelId) -> KeptRound? { json.try_decode<KeptRound>(try stored(round_key(id))) }
+fn kept_round(id: LevelId) -> KeptRound? { json.try_decode<KeptRound>(try texts.read(round_key(id))) }
 
 // The level's kept round, or a new one if it has none that can be read and that the rules allow.
 pub fn round_of(level: Level) -> Round {
@@ -89,19 +49,19 @@ pub fn twists_kept(id: LevelId) -> Int {
 pub fn keep(id: LevelId, changed: Round) {
   is_half_played = not changed.is_loaded and (changed.now.twists > 0 or changed.was_hinted)
   text: Text? = if is_half_played { json.encode(changed.kept()) } else { none }
-  store(round_key(id), text, :twists)
+  texts.write(round_key(id), text, :twists)
   note_open(if changed.is_loaded { none } else { id })
 }
 
 // Each shelf has a key of its own too, for the same reasons.
 fn shelf_key(code: Str) -> Text { "{shelf_prefix}{code}" }
 
-fn kept_shelf(code: Str) -> KeptShelf? { json.try_decode<KeptShelf>(try stored(shelf_key(code))) }
+fn kept_shelf(code: Str) -> KeptShelf? { json.try_decode<KeptShelf>(try texts.read(shelf_key(code))) }
 
 // The code and the record of each stored shelf that can be read, last added first.
 fn kept_shelves() -> List<(Text, KeptShelf)> {
   var shelves = List<(Text, KeptShelf)>()
-  for key in Set.of(Storage.keys(:local) + @unsaved.keys()) {
+  for key in texts.keys() {
     code = key.strip_prefix(shelf_prefix) else continue
     if kept_shelf(code) is some(kept) { shelves.push((code, kept)) }
   }
@@ -116,11 +76,11 @@ pub fn handmade_levels() -> List<Level> {
 
 // A shelf that's there already keeps its place, and takes the new name.
 pub fn add_shelf(level: Level) {
-  claim before store(key, _, _) { key.starts_with(shelf_prefix) }
+  claim before texts.write(key, _, _) { key.starts_with(shelf_prefix) }
 
   :handmade(code) = level.id else panic("only a handmade shelf is added")
   rank = kept_shelf(code)?.rank else next_rank()
-  store(shelf_key(code), json.encode(KeptShelf { name: level.name, rank }), :shelf)
+  texts.write(shelf_key(code), json.encode(KeptShelf { name: level.name, rank }), :shelf)
 }
 
 // Only a rank that was written by hand could overflow, and that one is passed over.
@@ -130,11 +90,11 @@ fn next_rank() -> Int {
 
 // Its stars stay, for when it's opened again.
 pub fn remove_shelf(id: LevelId) {
-  claim before store(key, _, _) { key.starts_with(shelf_prefix) or key == round_key(id) }
+  claim before texts.write(key, _, _) { key.starts_with(shelf_prefix) or key == round_key(id) }
 
   :handmade(code) = id else panic("only a handmade shelf is removed")
-  store(shelf_key(code), none, :removal)
-  store(round_key(id), none, :removal)
+  texts.write(shelf_key(code), none, :removal)
+  texts.write(round_key(id), none, :removal)
 }
 
 // Says which shelf the next visit opens, if any.

@@ -1,9 +1,14 @@
-// The sounds, which are all synthesized.
-import ./saved
+// The sounds, which are all synthesized, and their switch, which the browser keeps.
+import storage
 import ./speaker { Note, Speaker }
 
 // These are pentatonic, so that any run of them is in tune.
 const pitches = [1046.5, 1174.7, 1318.5, 1568.0, 1760.0, 2093.0]
+
+live switch = storage.slot("sound", true)
+pub live is_on = @switch.value
+
+pub fn toggle() { @switch.set(not @is_on) }
 
 // Each mug that moves clinks in turn.
 pub fn clink(mugs: Int) {
@@ -26,11 +31,11 @@ pub fn ping(mugs: Int) {
 
 // Notes are played ahead of time, so the switch has to stop those as well as the ones to come.
 task obey_switch {
-  run while not saved.has_sound
+  run while not @is_on
 
   Speaker.hush()
 }
 
 fn ring(pitch: F64, delay: F64 = 0.0, seconds: F64 = 0.2, volume: F64 = 0.07) {
-  if saved.has_sound { Speaker.play(Note { pitch, delay, seconds, volume }) }
+  if @is_on { Speaker.play(Note { pitch, delay, seconds, volume }) }
 }
