@@ -4,7 +4,9 @@ import math { tau }
 import random
 import test_tabs { css, wait }
 import ./helpers/questions { all_drawn, drawn, marked, message, picked, twists }
-import ./helpers/steps { Pointer, board, choose, hold, lift, open_game, open_phone, pick, press, press_bricks, screen }
+import ./helpers/steps {
+  Pointer, board, choose, hold, lift, open_game, open_phone, pick, press, press_bricks, screen,
+}
 
 with test_tabs
 

@@ -1,6 +1,9 @@
 import test_tabs { BrowserTab, css }
 import ./helpers/models { places }
-import ./helpers/questions { all_drawn, crossing, heard, is_warning_on_top, marked, message, picked, shelf_name, stars, title, twists }
+import ./helpers/questions {
+  all_drawn, crossing, heard, is_warning_on_top, marked, message, picked, shelf_name, stars, title,
+  twists,
+}
 import ./helpers/steps { choose, fire, follow_hint, open_game, pick, twist }
 import ./rules/hex { Direction }
 import ./rules/shelf { Shelf }

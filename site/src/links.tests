@@ -1,6 +1,11 @@
 import test_tabs { css, open_tab, role, wait }
-import ./helpers/codes { like_18, no_cells, ring, ring_over_hole, ring_with_no_way, ring_with_overlap, ring_with_room }
-import ./helpers/questions { all_drawn, crossing, handmade_labels, marked, message, offers, par, shelf_name, stars, title, totals, twists }
+import ./helpers/codes {
+  like_18, no_cells, ring, ring_over_hole, ring_with_no_way, ring_with_overlap, ring_with_room,
+}
+import ./helpers/questions {
+  all_drawn, crossing, handmade_labels, marked, message, offers, par, shelf_name, stars, title,
+  totals, twists,
+}
 import ./helpers/steps { choose, copy_link, fire, make_room_by_hints, open_game, open_link, twist }
 
 with test_tabs

@@ -2,7 +2,9 @@
 import clock { FakeClock }
 import test_tabs { BrowserTab, css, open_tab, wait }
 import ./helpers/codes { like_18 }
-import ./helpers/questions { draft_code, handmade_labels, offers, par, shelf_name, stars, title, totals, twists, worth }
+import ./helpers/questions {
+  draft_code, handmade_labels, offers, par, shelf_name, stars, title, totals, twists, worth,
+}
 import ./helpers/steps { choose, copy_link, fire, make_room_by_hints, open_game, twist, work_on }
 
 with test_tabs

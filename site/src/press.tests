@@ -4,7 +4,10 @@ import random
 import test_tabs { BrowserTab, css, wait }
 import ./helpers/models { outline }
 import ./helpers/questions { marked, message, picked, twists }
-import ./helpers/steps { Pointer, board, choose, hold, lift, make_room_by_hints, open_game, open_phone, pick, press, press_bricks, screen, twist }
+import ./helpers/steps {
+  Pointer, board, choose, hold, lift, make_room_by_hints, open_game, open_phone, pick, press,
+  press_bricks, screen, twist,
+}
 import ./rules/levels
 import ./rules/solver
 

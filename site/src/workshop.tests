@@ -1,6 +1,9 @@
 import test_tabs { BrowserTab, css, open_blank_tab, wait }
 import ./helpers/codes { easy_ring, ring, ring_with_overlap }
-import ./helpers/questions { contents, draft_code, handmade_labels, heard, offers, par, refusal, shelf_name, spot, title, twists, worth }
+import ./helpers/questions {
+  contents, draft_code, handmade_labels, heard, offers, par, refusal, shelf_name, spot, title,
+  twists, worth,
+}
 import ./helpers/steps { choose, fire, open_game, open_link, twist, work_on }
 
 with test_tabs

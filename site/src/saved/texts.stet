@@ -6,9 +6,9 @@ import widgets/toasts
 
 // What the player stands to lose if a write is refused.
 pub table Loss | warning: Str {
-  twists   | "This browser can't save your twists, so they'll go when the page is closed."
-  shelf    | "This browser can't save this shelf, so it'll go when the page is closed."
-  removal  | "This browser can't remove that shelf for good, so it may come back."
+  twists       | "This browser can't save your twists, so they'll go when the page is closed."
+  shelf        | "This browser can't save this shelf, so it'll go when the page is closed."
+  removal      | "This browser can't remove that shelf for good, so it may come back."
 }
 
 // The text that the browser refused, and the one that it went on holding. None is no text at all.

@@ -1,6 +1,8 @@
 import clock { FakeClock }
 import test_tabs { css, wait }
-import ../helpers/questions { all_drawn, crossing, drawn, is_warning_on_top, marked, message, title, twists }
+import ../helpers/questions {
+  all_drawn, crossing, drawn, is_warning_on_top, marked, message, title, twists,
+}
 import ../helpers/steps { choose, open_game, pick, twist }
 
 with test_tabs
