@@ -4,7 +4,8 @@ import ./game
 import ./keys
 import ./links { BrowserCopier, Copier }
 import ./rules/progress { Progress }
-import ./saved
+import ./saved/results
+import ./saved/rounds
 import ./sound
 import ./speaker { BrowserSpeaker, Speaker }
 import ./views/bench { Bench }
@@ -20,11 +21,11 @@ with Speaker = BrowserSpeaker {}
 with Copier = BrowserCopier {}
 
 // Stars are only saved by the step that adds the last mug.
-claim never uses saved.record except [game.load]
+claim never uses results.record except [game.load]
 claim never uses Progress.record except [game.load]
 
 // A round is only saved by playing it, and not by making or opening a shelf.
-claim never uses saved.keep except [
+claim never uses rounds.keep except [
   game.twist_selected,
   game.undo,
   game.ask_for_hint,

@@ -7,15 +7,18 @@ import ./rules/hex { Spin }
 import ./rules/levels { Level, LevelId }
 import ./rules/round { Round }
 import ./rules/solver { Answer }
-import ./saved
+import ./saved/handmade_list
+import ./saved/last_open
+import ./saved/results
+import ./saved/rounds
 import ./sound
 
 // A twist of the selected mug that hasn't been made. The player is weighing it up, and may have
 // dragged it a fraction of the way, or else has just had it refused.
 pub data Attempt { spin: Spin, fraction: F64 = 0.0, was_refused: Bool = false }
 
-pub var level: Level = saved.last_open() else first_unfired()
-pub var round = saved.round_of(@level)
+pub var level: Level = last_open.find() else first_unfired()
+pub var round = rounds.resume(@level)
 pub var selected: Int? = none
 pub var attempt: Attempt? = none
 pub var hint: Answer? = none
@@ -35,7 +38,7 @@ pub live hinted_spin: Spin? = if @hint is some(:way(twists)) { twists[0].spin } 
 pub live is_jammed = @attempt?.was_refused else false
 
 // This hears other tabs, and what a page has missed when Back or Forward brings it back.
-live other_pages = storage.watch(saved.round_key(@level.id), on.outside_change: catch_up())
+live other_pages = storage.watch(rounds.key_of(@level.id), on.outside_change: catch_up())
 
 // A refused twist always has a mug to mark, and a hint that's on show has cost its star.
 tested claim if @is_jammed { @jam is not none }
@@ -56,23 +59,23 @@ pub fn decor_of(mug: Int) -> Decor {
   glazes.decor(@level.id.seed() + @level.shelf.mugs.size - mug)
 }
 
-fn first_unfired() -> Level { saved.progress.first_unfired() else levels.all[0] }
+fn first_unfired() -> Level { results.progress.first_unfired() else levels.all[0] }
 
 pub fn play(next: Level) {
   @level = next
   @selected = none
-  set_out(saved.round_of(next))
-  saved.note_open(next.id)
+  set_out(rounds.resume(next))
+  last_open.note(next.id)
 }
 
 // Opens a shelf from a link or the workshop, which puts it in the dresser under this name.
 pub fn play_handmade(next: Level) {
-  saved.add_shelf(next)
+  handmade_list.add(next)
   play(next)
 }
 
 pub fn remove_handmade(id: LevelId) {
-  saved.remove_shelf(id)
+  handmade_list.remove(id)
   if @level.id == id { play(first_unfired()) }
 }
 
@@ -83,7 +86,7 @@ fn catch_up() {
 
   // A fired round isn't kept, and stays on show until the shelf has a new one.
   shown = if @round.is_loaded { Round(@level.shelf) } else { @round }
-  latest = saved.round_of(@level)
+  latest = rounds.resume(@level)
   if latest == shown { return }
   @selected = none
   set_out(latest)
@@ -168,11 +171,14 @@ pub fn load() {
 
   // These are saved now, since the player may not stay to watch.
   keep_round()
-  saved.record(@level.id, @round.stars(@level.par))
+  results.record(@level.id, @round.stars(@level.par))
   firing.light(@shelf.mugs.size)
 }
 
-fn keep_round() { saved.keep(@level.id, @round) }
+fn keep_round() {
+  rounds.keep(@level.id, @round)
+  last_open.note(if @round.is_loaded { none } else { @level.id })
+}
 
 fn clear_marks() {
   @attempt = none

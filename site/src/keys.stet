@@ -3,7 +3,7 @@ import widgets/shortcuts { Command }
 import ./cursor { Way }
 import ./game
 import ./rules/draft { Tool }
-import ./saved
+import ./saved/rounds
 import ./workshop
 
 type Shortcut = counterclockwise | clockwise | fire | hint | undo | restart
@@ -41,7 +41,7 @@ pub fn press(event: KeyEvent) {
 }
 
 fn press_in_workshop(event: KeyEvent) {
-  claim never uses saved.keep
+  claim never uses rounds.keep
 
   shortcut = @listener.press(event, workshop_commands + arrow_commands) else return
   match shortcut {

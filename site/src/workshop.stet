@@ -1,4 +1,4 @@
-// The shelf that's being made, and all that its maker can do to it.
+// The shelf that's being made, which the browser keeps, and all that its maker can do to it.
 import json { Json }
 import storage
 import extra/undo
@@ -8,7 +8,8 @@ import ./rules/code
 import ./rules/draft { Refusal, Tool }
 import ./rules/handmade { ShelfCopy }
 import ./rules/hex { Cell }
-import ./saved
+import ./saved/results
+import ./saved/rounds
 import ./sound
 
 // The shelf is kept as its code, so nothing that's stored can put a mug where the rules wouldn't.
@@ -65,8 +66,8 @@ pub fn clear() {
 
 pub fn edit_a_copy(offered: ShelfCopy) {
   // Copying a shelf leaves the stars and the rounds alone.
-  claim never uses saved.keep
-  claim never uses saved.record
+  claim never uses rounds.keep
+  claim never uses results.record
   claim never uses game.play
 
   copied = KeptDraft { code: offered.code, name: offered.name }

@@ -16,12 +16,15 @@ pub fn LevelId.title(self) -> Text {
   }
 }
 
+// Every handmade shelf's saved name is this and then its code, and no other shelf's begins so.
+pub const handmade_prefix = "handmade/"
+
 // Stars are saved under this, so it must never change.
 pub fn LevelId.saved_name(self) -> Text {
   match self {
     :numbered(number) => "{number}"
     :daily(date) => "{date}"
-    :handmade(code) => "handmade/{code}"
+    :handmade(code) => "{handmade_prefix}{code}"
   }
 }
 

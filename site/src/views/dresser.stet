@@ -7,14 +7,16 @@ import ../game
 import ../glazes
 import ../rules/daily
 import ../rules/levels { Level, LevelId }
-import ../saved
+import ../saved/handmade_list
+import ../saved/results
+import ../saved/rounds
 import ./side_mug { SideMug }
 import ./stars { StarRow }
 
 pub view Dresser(on.choose: Level) {
   var dates = days.offered()
 
-  live earned = levels.all.map(level => saved.progress.stars_on(level.id))
+  live earned = levels.all.map(level => results.progress.stars_on(level.id))
 
   // This doesn't sleep until midnight, since the device may sleep too, or change its clock or zone.
   task follow_the_date {
@@ -45,10 +47,10 @@ pub view Dresser(on.choose: Level) {
 }
 
 view Handmade(on.choose: Level) {
-  var shelves = saved.handmade_levels()
+  var shelves = handmade_list.all()
 
-  live other_tabs =
-    storage.watch(saved.shelf_prefix, on.outside_change: @shelves = saved.handmade_levels())
+  live other_pages =
+    storage.watch(handmade_list.key_prefix, on.outside_change: @shelves = handmade_list.all())
 
   fn remove(id: LevelId) {
     game.remove_handmade(id)
@@ -91,12 +93,11 @@ table day_label(ago: Int) -> Text {
 }
 
 view Nook(id: LevelId, label: Str, ends_plank: Bool = false, on.choose) {
-  var twists = saved.twists_kept(id)
+  var twists = twists_kept(id)
 
-  live stars = saved.progress.stars_on(id)
+  live stars = results.progress.stars_on(id)
   live kept: Text? = if @twists > 0 { @twists.with_noun("twist", "twists") } else { none }
-  live other_tabs =
-    storage.watch(saved.round_key(id), on.outside_change: @twists = saved.twists_kept(id))
+  live other_pages = storage.watch(rounds.key_of(id), on.outside_change: @twists = twists_kept(id))
 
   <button
     class="nook plain"
@@ -111,4 +112,17 @@ view Nook(id: LevelId, label: Str, ends_plank: Bool = false, on.choose) {
     <span class="tag">{label}<StarRow earned={@stars}/></span>
     if ends_plank { <span class="bare-plank"></span> }
   </button>
+}
+
+// The count that the shelf would resume with.
+fn twists_kept(id: LevelId) -> Int {
+  // A day's shelf takes a while to pack, so that's only done if there's a round to check.
+  if rounds.read(id) is none { return 0 }
+  level = match id {
+    :numbered(number) => levels.all[number - 1]
+    :daily(date) => daily.level(date)
+    :handmade(code) => handmade_list.find(code) else return 0
+  }
+
+  rounds.resume(level).now.twists
 }

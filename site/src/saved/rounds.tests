@@ -1,12 +1,12 @@
 // Half-played shelves, as they're kept and resumed.
 import random
 import test_tabs { BrowserTab, css, wait }
-import ./helpers/models { places }
-import ./helpers/questions { all_drawn, marked, message, stars, title, twists }
-import ./helpers/steps { choose, fire, follow_hint, open_game, twist }
-import ./rules/levels
-import ./rules/shelf { Shelf }
-import ./rules/solver
+import ../helpers/models { places }
+import ../helpers/questions { all_drawn, marked, message, stars, title, twists }
+import ../helpers/steps { choose, fire, follow_hint, open_game, twist }
+import ../rules/levels
+import ../rules/shelf { Shelf }
+import ../rules/solver
 
 with test_tabs
 

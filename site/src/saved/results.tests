@@ -1,7 +1,7 @@
 import json
-import test_tabs { css }
-import ./helpers/questions { shelf_name, title, totals }
-import ./helpers/steps { choose, fire, open_game, open_with_stars, twist }
+import test_tabs
+import ../helpers/questions { shelf_name, title, totals }
+import ../helpers/steps { choose, fire, open_game, open_with_stars, twist }
 
 with test_tabs
 
