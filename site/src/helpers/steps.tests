@@ -36,6 +36,13 @@ pub fn choose(tab: BrowserTab, label: Str) {
   tab.click(css(".nook[aria-label^='{label}']"))
 }
 
+// Takes a handmade shelf out of the dresser.
+pub fn remove_shelf(tab: BrowserTab, name: Str) {
+  tab.click("Shelves")
+  tab.click("Remove {name}")
+  tab.click("Close")
+}
+
 // This uses the focus, because a pointer on the shelf needs a real browser too.
 pub fn pick(tab: BrowserTab, mug: Int) { tab.focus(css("#mug-{mug}")) }
 
