@@ -2,8 +2,9 @@
 h3 { margin: 0.9rem 0 0.4rem; font: 700 1.15rem var(--font-heading) }
 
 .dresser {
+  --columns: 6;
   display: grid;
-  grid-template-columns: repeat(6, minmax(0, 1fr));
+  grid-template-columns: repeat(var(--columns), minmax(0, 1fr));
   overflow: clip;
   border: 8px solid #7c4f2c;
   border-radius: 10px;
@@ -47,7 +48,17 @@ h3 { margin: 0.9rem 0 0.4rem; font: 700 1.15rem var(--font-heading) }
 
 #handmade { outline: none }
 #handmade p { margin: 0 }
-.cubby { display: grid; grid-template: 1fr auto / minmax(0, 1fr) }
+
+/* A cubby's three rows hold a handmade shelf's mug, its tag and its Remove button. */
+.cubby {
+  --remove-height: 2rem;
+  --remove-color: #633d20;
+  position: relative;
+  display: grid;
+  grid-template: auto 1fr auto / minmax(0, 1fr);
+}
+
+.cubby .nook { grid-row: span 2; grid-template-rows: subgrid }
 .cubby .tag { overflow: hidden; overflow-wrap: anywhere }
 
 .remove {
@@ -55,9 +66,9 @@ h3 { margin: 0.9rem 0 0.4rem; font: 700 1.15rem var(--font-heading) }
   align-items: center;
   justify-content: center;
   gap: 0.3rem;
-  min-height: 2rem;
+  min-height: var(--remove-height);
   border-radius: 0;
-  background: #633d20;
+  background: var(--remove-color);
   color: #fff6e6;
   font-size: 0.75rem;
   outline-offset: -3px;
@@ -65,9 +76,18 @@ h3 { margin: 0.9rem 0 0.4rem; font: 700 1.15rem var(--font-heading) }
 
 .remove:hover { background: #8d140b }
 
-/* This runs on from the last tag and its Remove button, and the dresser's side cuts it off. */
-.bare-plank { position: absolute; grid-row: 2 / 3; inset: 0 -500% -2rem 100%; border-bottom: 2rem solid #633d20; pointer-events: none }
+/* This runs on from the last tag and its Remove button. It's as long as all the other columns, in
+   case they're empty, and the dresser's side cuts off what isn't needed. */
+.bare-plank {
+  position: absolute;
+  grid-row: 2 / 4;
+  inset-block: 0;
+  left: 100%;
+  width: calc((var(--columns) - 1) * 100%);
+  border-bottom: var(--remove-height) solid var(--remove-color);
+  pointer-events: none;
+}
 
 @media (max-width: 46rem) {
-  .dresser { grid-template-columns: repeat(3, minmax(0, 1fr)) }
+  .dresser { --columns: 3 }
 }

@@ -66,24 +66,20 @@ view Handmade(on.choose: Level) {
       <div class="dresser">
         for i, level in @shelves key level.id.saved_name() {
           <div class="cubby">
-            <Nook
-              id={level.id}
-              label={level.name}
-              ends_plank={i == @shelves.size - 1}
-              on.choose={on.choose(level)}
-            />
-            <button
-              class="remove plain"
-              aria-label="Remove {level.name}"
-              on.click={remove(level.id)}
-            >
-              <Icon name={icons.trash_2}/>"Remove"
-            </button>
+            <Nook id={level.id} label={level.name} on.choose={on.choose(level)}/>
+            <RemoveButton name={level.name} on.remove={remove(level.id)}/>
+            if i == @shelves.size - 1 { <span class="bare-plank"></span> }
           </div>
         }
       </div>
     }
   </section>
+}
+
+view RemoveButton(name: Str, on.remove) {
+  <button class="remove plain" aria-label="Remove {name}" on.click={on.remove()}>
+    <Icon name={icons.trash_2}/>"Remove"
+  </button>
 }
 
 table day_label(ago: Int) -> Text {
@@ -92,7 +88,7 @@ table day_label(ago: Int) -> Text {
   else => "{ago} days ago"
 }
 
-view Nook(id: LevelId, label: Str, ends_plank: Bool = false, on.choose) {
+view Nook(id: LevelId, label: Str, on.choose) {
   var twists = twists_kept(id)
 
   live stars = results.progress.stars_on(id)
@@ -101,7 +97,7 @@ view Nook(id: LevelId, label: Str, ends_plank: Bool = false, on.choose) {
 
   <button
     class="nook plain"
-    aria-label="{label}, {@stars} of 3 stars{if @kept is some(kept) { ", {kept} kept" } else { "" }}"
+    aria-label={spoken_label(label, @stars, @kept)}
     aria-current={game.level.id == id}
     on.click={on.choose()}
   >
@@ -110,8 +106,12 @@ view Nook(id: LevelId, label: Str, ends_plank: Bool = false, on.choose) {
     </span>
     if @kept is some(kept) { <span class="kept">{kept}</span> }
     <span class="tag">{label}<StarRow earned={@stars}/></span>
-    if ends_plank { <span class="bare-plank"></span> }
   </button>
+}
+
+fn spoken_label(label: Str, stars: Int, kept: Text?) -> Text {
+  with_stars = "{label}, {stars} of 3 stars"
+  if kept is some(twists) { "{with_stars}, {twists} kept" } else { with_stars }
 }
 
 // The count that the shelf would resume with.
