@@ -28,5 +28,5 @@ main { display: grid; grid-template-columns: 1fr 21rem; gap: 1.25rem; max-height
   h1 { font-size: min(1.2rem, 3.1vw) }
   .wide-only { display: none }
   main { display: contents }
-  main > :global(:is(.kiln, .worktop)) { grid-area: 1 / 1 / span 2; max-height: none }
+  main > :global(.scene) { grid-area: 1 / 1 / span 2; max-height: none }
 }

@@ -1,21 +1,3 @@
-.bench {
-  display: flex;
-  flex-direction: column;
-  gap: 1rem;
-  padding: 1.5rem;
-  border-radius: 24px;
-  background: var(--note);
-  box-shadow: 0 1px 3px rgb(60 30 10 / 0.15);
-}
-
-.kicker, dt {
-  color: var(--primary-text);
-  font-size: 0.75rem;
-  font-weight: 700;
-  letter-spacing: 0.12em;
-  text-transform: uppercase;
-}
-
 h2 { margin-block: 0.1rem 0.4rem; font: 700 2rem / 1.1 var(--font-heading) }
 
 /* A fired shelf's buttons are as high as the note that they replace, so that the score stays put. */
@@ -55,13 +37,13 @@ dd { margin: 0; font: 700 2.2rem / 1.1 var(--font-heading); font-variant-numeric
   text-wrap: balance;
 }
 
-.advice.jammed { background: light-dark(#ffe1dc, #4d1712); color: light-dark(#8d140b, #ffc9c2) }
+.advice.jammed { background: light-dark(#ffe1dc, #4d1712); color: light-dark(var(--deep-red), #ffc9c2) }
 
 .controls { display: grid; gap: 0.5rem }
 .buttons { display: flex; gap: 0.5rem }
 .buttons button { flex: 1; min-height: 2.75rem; padding-inline: 0.25rem }
 .twisters button { min-height: 3.25rem }
-.twisters button:enabled { background: var(--pick); color: #0c3348 }
+.twisters button:enabled { background: var(--pick); color: var(--navy) }
 .twisters button:enabled:hover { filter: brightness(1.08) }
 .twisters :global(svg) { width: 1.6rem; height: 1.6rem }
 

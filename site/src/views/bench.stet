@@ -14,9 +14,9 @@ const short_name = 14
 pub view Bench(on.browse) {
   live is_handmade = game.level.id is :handmade(_)
 
-  <section class="bench" class.handmade={@is_handmade} aria-label="Bench">
+  <section class="bench side-card" class.handmade={@is_handmade} aria-label="Bench">
     <hgroup>
-      <p class="kicker">{game.level.id.title()}</p>
+      <p class="kicker small-caps">{game.level.id.title()}</p>
       <h2 class.long={game.level.name.char_count() > short_name}>{game.level.name}</h2>
       if @is_handmade or game.round.is_loaded {
         <Sharing/>
@@ -25,8 +25,8 @@ pub view Bench(on.browse) {
       }
     </hgroup>
     <dl class="tally">
-      <div><dt>"Twists"</dt><dd id="twists">{game.round.now.twists}</dd></div>
-      <div><dt>"Par"</dt><dd id="par">{game.level.par}</dd></div>
+      <div><dt class="small-caps">"Twists"</dt><dd id="twists">{game.round.now.twists}</dd></div>
+      <div><dt class="small-caps">"Par"</dt><dd id="par">{game.level.par}</dd></div>
     </dl>
     if game.round.is_loaded {
       <Verdict on.browse={on.browse()}/>

@@ -25,7 +25,7 @@ h3 { margin: 0.9rem 0 0.4rem; font: 700 1.15rem var(--font-heading) }
   padding: 0.1rem 0.45rem;
   border-radius: 1rem;
   background: var(--pick);
-  color: #0c3348;
+  color: var(--navy);
   font-size: 0.75rem;
   font-weight: 700;
 }
@@ -74,7 +74,7 @@ h3 { margin: 0.9rem 0 0.4rem; font: 700 1.15rem var(--font-heading) }
   outline-offset: -3px;
 }
 
-.remove:hover { background: #8d140b }
+.remove:hover { background: var(--deep-red) }
 
 /* This runs on from the last tag and its Remove button. It's as long as all the other columns, in
    case they're empty, and the dresser's side cuts off what isn't needed. */

@@ -5,7 +5,7 @@ path { fill: none; stroke-linecap: round }
 .ghost-handle { stroke: var(--jam); stroke-width: 7; stroke-dasharray: 3 11 }
 
 .warning { animation: pop 0.25s }
-.warning circle { fill: #8d140b }
+.warning circle { fill: var(--deep-red) }
 .warning path { stroke: #fff; stroke-width: 6.5 }
 
 @keyframes pop { from { scale: 0 } 70% { scale: 1.25 } }

@@ -1,15 +1,10 @@
 .kiln {
-  position: relative;
-  max-height: calc(100dvh - 1rem);
-  overflow: hidden;
-  border-radius: 24px;
   background: url(/bricks.svg) center, #2a1711;
   box-shadow: inset 0 0 120px 20px rgb(0 0 0 / 0.6);
-  user-select: none;
   -webkit-tap-highlight-color: transparent; /* It hears clicks, so a phone might flash all of it. */
 }
 
-svg { position: absolute; inset: 0; width: 100%; height: 100%; touch-action: none }
+svg { touch-action: none }
 
 /* The fire is behind the shelf, and its haze is in front. */
 .fire, .haze { position: absolute; inset: 0; opacity: 0; pointer-events: none }

@@ -32,7 +32,7 @@ pub view Kiln() {
   live frame = Frame.around(game.shelf.cells)
 
   <div
-    class="kiln stage-{firing.stage.name}"
+    class="kiln scene stage-{firing.stage.name}"
     role="presentation"
     on.mousedown={press.focus_the_pick(event)}
     on.click={press.end()}

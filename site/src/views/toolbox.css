@@ -1,24 +1,14 @@
-.toolbox {
-  display: flex;
-  flex-direction: column;
-  gap: 1rem;
-  min-width: 0;
-  padding: 1.5rem;
-  border-radius: 24px;
-  background: var(--note);
-  box-shadow: 0 1px 3px rgb(60 30 10 / 0.15);
-}
+.toolbox { min-width: 0 }
 
 p { margin: 0 }
 
 h2 { margin: 0; font: 700 2rem / 1.1 var(--font-heading) }
-label span { color: var(--primary-text); font-size: 0.75rem; font-weight: 700; letter-spacing: 0.12em; text-transform: uppercase }
 input { width: 100%; min-width: 0; height: 2.75rem; font: 700 1.2rem var(--font-heading) }
 
 .tools, .buttons { display: flex; gap: 0.4rem }
 .tools button { flex: 1; flex-direction: column; gap: 0.3rem; height: 4.25rem; padding: 0; font-size: 0.8rem }
 .tools :global(svg) { width: 1.6rem; height: 1.6rem }
-.tools [aria-pressed="true"] { background: var(--pick); color: #0c3348 }
+.tools [aria-pressed="true"] { background: var(--pick); color: var(--navy) }
 
 .note { min-height: 2lh; color: var(--muted-foreground); font-size: 1rem }
 
@@ -42,7 +32,7 @@ input { width: 100%; min-width: 0; height: 2.75rem; font: 700 1.2rem var(--font-
 #worth { font: italic 1.3rem / 1.15 var(--font-heading) }
 .playable { background: light-dark(#ffeab8, #47340f) }
 .playable #worth { font: 700 2.2rem / 1.1 var(--font-heading); font-variant-numeric: lining-nums }
-#refusal { color: light-dark(#8d140b, #ffc9c2); font-size: 0.95rem }
+#refusal { color: light-dark(var(--deep-red), #ffc9c2); font-size: 0.95rem }
 
 .offers { display: flex; flex: none; align-items: center; justify-content: center; gap: 0.4rem; height: 2.75rem }
 .offers > :global(button) { flex: 1; height: 100% }

@@ -22,10 +22,10 @@ table note(tool: Tool) -> Str {
 }
 
 pub view Toolbox() {
-  <section class="toolbox" aria-label="Workshop">
+  <section class="toolbox side-card" aria-label="Workshop">
     <h2>"Workshop"</h2>
     <label>
-      <span>"Name"</span>
+      <span class="small-caps">"Name"</span>
       <input
         placeholder={handmade.default_name}
         autocomplete="off"

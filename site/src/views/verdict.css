@@ -3,7 +3,7 @@
 #temperature { margin: 0; font: 700 1.2em / 1 var(--font-heading); font-variant-numeric: lining-nums tabular-nums }
 
 .gauge { width: 13rem; height: 0.7rem; overflow: hidden; border-radius: 1rem; background: var(--paper) }
-.gauge div { height: 100%; background: linear-gradient(90deg, #8d140b, #ff7429, #ffe08a) 0 / 13rem }
+.gauge div { height: 100%; background: linear-gradient(90deg, var(--deep-red), #ff7429, #ffe08a) 0 / 13rem }
 
 .prize { width: clamp(2em, 100vh - 36rem, 4.6em); translate: 7%; animation: unveil 0.6s }
 

@@ -1,14 +1,9 @@
 .worktop {
-  position: relative;
-  max-height: calc(100dvh - 1rem);
-  overflow: hidden;
-  border-radius: 24px;
   background: radial-gradient(at 50% 35%, rgb(255 214 150 / 0.3), transparent 70%), url(/planks.svg) center, #7c4f2c;
   box-shadow: inset 0 0 120px 10px rgb(30 12 0 / 0.6);
-  user-select: none;
 }
 
-svg { position: absolute; inset: 0; width: 100%; height: 100%; touch-action: manipulation }
+svg { touch-action: manipulation }
 
 /* The outline of a cell that's cut away. */
 .chalk { fill: none; stroke: #fff6e6; stroke-width: 4; stroke-dasharray: 12 10; stroke-linejoin: round; opacity: 0.45 }

@@ -12,7 +12,7 @@ import ./slab { Slab, cell_outline }
 import ./top_mug { MugShading, TopMug }
 
 pub view Worktop() {
-  <div class="worktop">
+  <div class="worktop scene">
     <svg id="draft" viewBox={Frame.around(hexagon).view_box()} role="group" aria-label="Your shelf">
       <defs><MugShading/></defs>
       <g aria-hidden="true">
