@@ -1,12 +1,12 @@
 h2 { margin-block: 0.1rem 0.4rem; font: 700 2rem / 1.1 var(--font-heading) }
 
-/* A fired shelf's buttons are as high as the note that they replace, so that the score stays put. */
-.note, .bench:not(.handmade) .sharing { min-height: 3lh; font-size: 1rem }
-
 /* A handmade name has room for 24 of the widest letters. Anything wider still ends in an ellipsis. */
 .handmade h2 { display: -webkit-box; overflow: hidden; overflow-wrap: anywhere; -webkit-box-orient: vertical; -webkit-line-clamp: 3 }
 .handmade h2.long { font-size: 1.35rem }
 
+/* Under the name is a note, or else the buttons that pass on a handmade or fired shelf. A fired
+   shelf's are as high as the note that they replace, so that the score stays put. */
+.note, .bench:not(.handmade) .sharing { min-height: 3lh; font-size: 1rem }
 .sharing { display: flex; align-items: center; gap: 0.5rem }
 .sharing > :global(button) { flex: 1 }
 
@@ -67,6 +67,7 @@ dd { margin: 0; font: 700 2.2rem / 1.1 var(--font-heading); font-variant-numeric
   hgroup { grid-area: 1 / 1 }
   h2 { margin-block: 0 0.3rem; font-size: 1.4rem }
   .note, .bench:not(.handmade) .sharing { min-height: 2lh; font-size: 0.875rem; line-height: 1.3 }
+  .sharing > :global(button) { height: 1.9rem; min-height: 0 }
   .tally { position: absolute; top: 0.75rem; right: 0.4rem }
   .tally div { flex: none; padding-inline: 0.6rem }
   dd { font-size: 1.4rem }
@@ -85,6 +86,18 @@ dd { margin: 0; font: 700 2.2rem / 1.1 var(--font-heading); font-variant-numeric
   .controls { gap: 0.15rem }
   .twisters button { min-height: 2.75rem }
   .buttons .ghost { min-height: 2.5rem }
+
+  /* A handmade shelf's name takes the place of the kicker, and its buttons that of the note. */
+  .handmade { grid-template-columns: minmax(0, 1fr) }
+  .handmade hgroup { display: grid; grid-template: 3.25rem 1.9rem / minmax(0, 1fr); align-items: center; gap: 0.15rem }
+  .handmade .kicker { display: none }
+  .handmade h2 { max-height: 3.25rem; margin: 0 7.25rem 0 0; font-size: 1.3rem }
+  .handmade h2.long { font-size: 0.95rem }
+
+  /* So once there's room, its message goes beside the last mug's button. */
+  .handmade .eager { grid-area: 2 / 1; justify-self: end; width: 6rem }
+  .handmade .eager > :last-child { padding-inline: 0.4rem; line-height: 1.15; white-space: normal }
+  .handmade .eager + p.advice { grid-area: 2 / 1; height: 3.25rem; margin-right: 6.3rem; padding: 0 0.3rem; font-size: 0.75rem; opacity: 1 }
 }
 
 /* Held sideways, the message stays in sight while there's room, in place of the note. */
@@ -93,19 +106,4 @@ dd { margin: 0; font: 700 2.2rem / 1.1 var(--font-heading); font-variant-numeric
   .tally { top: 0.6rem }
   .eager + .advice:not(.jammed) { opacity: 1 }
   .bench:has(.eager) .note { visibility: hidden }
-}
-
-/* On a phone, a handmade shelf's name takes the place of the kicker, and its buttons that of the
-   note. So once there's room, the message goes beside the last mug's button. */
-@media (max-width: 50rem), (max-height: 38rem) and (orientation: landscape) {
-  .handmade { grid-template-columns: minmax(0, 1fr) }
-  .handmade hgroup { display: grid; grid-template: 3.25rem 1.9rem / minmax(0, 1fr); align-items: center; gap: 0.15rem }
-  .handmade .kicker { display: none }
-  .handmade h2 { max-height: 3.25rem; margin: 0 7.25rem 0 0; font-size: 1.3rem }
-  .handmade h2.long { font-size: 0.95rem }
-  .sharing > :global(button) { height: 1.9rem; min-height: 0 }
-
-  .handmade .eager { grid-area: 2 / 1; justify-self: end; width: 6rem }
-  .handmade .eager > :last-child { padding-inline: 0.4rem; line-height: 1.15; white-space: normal }
-  .handmade .eager + p.advice { grid-area: 2 / 1; height: 3.25rem; margin-right: 6.3rem; padding: 0 0.3rem; font-size: 0.75rem; opacity: 1 }
 }
